@@ -2,8 +2,10 @@
 
 pub module
 
+import time { Date }
+
 must be proved
 must not panic
 must terminate
 
-part water
+part water, pit

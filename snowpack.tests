@@ -15,3 +15,36 @@ test "impossible measurements are turned away" {
   expect Millimetres.of(-1) is none
   expect Density.of(0) is none and Density.of(1001) is none
 }
+
+fn january(day: Int) -> Date { Date.of(2027, 1, day) else panic("January has no day {day}") }
+
+fn at(east_m: i32, north_m: i32) -> Position { Position { east_m, north_m } }
+
+fn layer(thickness_mm: Thickness, density: Density) -> Layer { Layer { thickness_mm, density } }
+
+fn density_of(layers: [Layer]) -> Density { Pit("P", at(0, 0), january(1), layers).density }
+
+test "a thick layer counts for more than a thin one" {
+  expect density_of([layer(100, 100), layer(900, 400)]) == 370
+  expect density_of([layer(900, 400), layer(100, 100)]) == 370
+}
+
+test "a pit's density is rounded half up" {
+  expect density_of([layer(50, 300), layer(50, 301)]) == 301
+  expect density_of([layer(51, 300), layer(50, 301)]) == 300
+}
+
+test "a pit is no lighter than its lightest layer, and no denser than its densest" (
+  top: Layer,
+  below: List<Layer>,
+) {
+  layers = below + [top]
+  density = density_of(layers)
+  expect layers.any(each => each.density <= density)
+  expect layers.any(each => each.density >= density)
+}
+
+test "a pit with no layers is refused by name" {
+  expect density_of([]) fails NoLayers { pit_name: "P" }
+  expect "{NoLayers { pit_name: "P" }}" == "pit P has no layers"
+}
