@@ -2,10 +2,10 @@
 
 pub module
 
-import time { Date }
+import time { Date, days_between }
 
 must be proved
 must not panic
 must terminate
 
-part water, pit
+part water, pit, choice

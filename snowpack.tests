@@ -48,3 +48,63 @@ test "a pit with no layers is refused by name" {
   expect density_of([]) fails NoLayers { pit_name: "P" }
   expect "{NoLayers { pit_name: "P" }}" == "pit P has no layers"
 }
+
+const limits = Limits { max_distance_m: 50, max_days: 3 }
+
+fn stake_at(position: Position, date: Date, depth_mm: Millimetres = 1000) -> Stake {
+  Stake { name: "S", position, date, depth_mm }
+}
+
+fn pit_at(position: Position, date: Date, density: Density = 300) -> Pit {
+  Pit("P", position, date, [layer(1000, density)])
+}
+
+// The choice for a stake at the origin on January 10.
+fn choice_among(pits: [Pit]) -> Size? { choose_pit(stake_at(at(0, 0), january(10)), pits, limits) }
+
+test "a pit counts up to the distance limit, in a straight line" {
+  sign: i32 = each(-1, 1)
+  expect choice_among([pit_at(at(30 * sign, 40), january(10))]) == 0
+  expect choice_among([pit_at(at(0, 50 * sign), january(10))]) == 0
+  expect choice_among([pit_at(at(1, 50 * sign), january(10))]) is none  // It's 50.01 m away.
+}
+
+test "a pit counts up to the day limit, before or after the stake" {
+  expect choice_among([pit_at(at(0, 0), january(each(7, 13)))]) == 0
+  expect choice_among([pit_at(at(0, 0), january(each(6, 14)))]) is none
+}
+
+test "days are counted across a new year and a leap day" {
+  (first, last, is_within) = each(
+    ("2026-12-30", "2027-01-02", true),
+    ("2027-02-27", "2027-03-02", true),
+    ("2028-02-27", "2028-03-02", false),
+    ("2026-01-10", "2027-01-10", false),
+  )
+
+  stake = stake_at(at(0, 0), Date.parse(first) else panic("that's a date"))
+  pit = pit_at(at(0, 0), Date.parse(last) else panic("that's a date"))
+  expect (choose_pit(stake, [pit], limits) is not none) == is_within
+}
+
+test "one pit has to meet both limits" {
+  near_but_old = pit_at(at(1, 0), january(1))
+  fresh_but_far = pit_at(at(51, 0), january(10))
+  expect choice_among([near_but_old, fresh_but_far]) is none
+  expect choice_among([near_but_old, fresh_but_far, pit_at(at(50, 0), january(13))]) == 2
+}
+
+test "the nearest pit wins, then the closest in date, then the first" {
+  expect choice_among([pit_at(at(20, 0), january(10)), pit_at(at(10, 0), january(13))]) == 1
+  expect choice_among([pit_at(at(10, 0), january(8)), pit_at(at(0, 10), january(11))]) == 1
+  expect choice_among([pit_at(at(10, 0), january(11)), pit_at(at(0, 10), january(9))]) == 0
+}
+
+test "the ends of the grid and of the calendar don't overflow" {
+  widest = Limits { max_distance_m: u32.max_value(), max_days: u32.max_value() }
+  (low, high) = (i32.min_value(), i32.max_value())
+  stake = stake_at(at(low, low), Date { year: 0, month: 1, day: 1 })
+  last_day = Date { year: 9999, month: 12, day: 31 }
+  expect choose_pit(stake, [pit_at(at(high, low), last_day)], widest) == 0
+  expect choose_pit(stake, [pit_at(at(high, high), last_day)], widest) is none
+}
