@@ -108,3 +108,35 @@ test "the ends of the grid and of the calendar don't overflow" {
   expect choose_pit(stake, [pit_at(at(high, low), last_day)], widest) == 0
   expect choose_pit(stake, [pit_at(at(high, high), last_day)], widest) is none
 }
+
+fn water_of(season: Season) -> List<Int?> { season.rows.map(row => row.value?.water_mm) }
+
+test "each stake gets its water from its own pit" {
+  pits = [pit_at(at(0, 0), january(10), 300), pit_at(at(100, 0), january(11), 400)]
+  stakes = [stake_at(at(90, 0), january(10), 500), stake_at(at(10, 0), january(10), 1000)]
+  season = convert(stakes, pits, limits)
+  source: Source = :pit(PitUsed { index: 1, name: "P", date: january(11) })
+  expect season.rows[0]
+    == Row { stake: stakes[0], value: Value { water_mm: 200, density: 400, source } }
+  expect water_of(season) == [200, 300]
+  expect season.total == :complete(500) and season.refused().is_empty()
+}
+
+test "a stake with no qualifying pit is reported, even on bare ground" {
+  far = stake_at(at(51, 0), january(10), each(0, 800))
+  late = stake_at(at(0, 0), january(14))
+  near = stake_at(at(0, 0), january(10))
+  season = convert([far, near, late], [pit_at(at(0, 0), january(10))], limits)
+  expect water_of(season) == [none, 300, none]
+  expect season.refused() == [far, late] and season.total == :partial(300)
+}
+
+test "the total adds the rounded values, and counts a repeated stake each time" {
+  stake = stake_at(at(0, 0), january(10), 5)  // It holds 1.5 mm.
+  expect convert([stake, stake], [pit_at(at(0, 0), january(10))], limits).total == :complete(4)
+}
+
+test "a survey may have no stakes, or no pits" {
+  expect convert([], [], limits).total == :complete(0)
+  expect convert([stake_at(at(0, 0), january(10))], [], limits).total == :partial(0)
+}

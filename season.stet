@@ -1,0 +1,56 @@
+// The table of results, and its total.
+
+part of snowpack
+
+// `index` is the pit's place in the list that was passed in.
+pub data PitUsed { index: Size, name: Text, date: Date }
+
+// Where a density came from.
+pub type Source = pit(PitUsed)
+
+pub data Value { water_mm: Millimetres, density: Density, source: Source }
+
+// A stake that was refused has no value.
+pub data Row { stake: Stake, value: Value? }
+
+// The sum of the stake values, in millimetres. It's partial if any stake was refused. These are
+// cases, so that a caller can't take a partial sum for the whole season by overlooking a flag.
+pub type Total = complete(i128) | partial(i128)
+
+pub type Season { pub readonly rows: List<Row>, pub readonly total: Total }
+  claim match @total {
+    :complete(mm) => mm == water_in(@rows) and every row in @rows { row.value is not none }
+    :partial(mm) => mm == water_in(@rows) and any row in @rows { row.value is none }
+  }
+
+pub spec fn water_in(rows: [Row]) -> Int {
+  rows.sum(row => if row.value is some(value) { value.water_mm } else { 0 })
+}
+
+fn Season.new(take rows: List<Row>) -> Season {
+  claim result.rows == old rows
+
+  var total_mm: i128 = 0
+  for at, row in rows {
+    invariant total_mm == water_in(rows[..at]) and 0 <= total_mm <= at * 0xffff_ffff
+
+    if row.value is some(value) { total_mm += value.water_mm }
+  }
+
+  is_complete = rows.all(row => row.value is not none)
+  Season { rows, total: if is_complete { :complete(total_mm) } else { :partial(total_mm) } }
+}
+
+// The stakes that got no value, in their order.
+pub fn Season.refused(self) -> List<Stake> {
+  claim result.size == @rows.count(row => row.value is none)
+  claim every row in @rows {
+    if row.value is none { result.has(row.stake) }
+  }
+
+  claim every stake in result {
+    any row in @rows { row.stake == stake and row.value is none }
+  }
+
+  @rows.filter(row => row.value is none).map(row => row.stake)
+}
