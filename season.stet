@@ -5,8 +5,8 @@ part of snowpack
 // `index` is the pit's place in the list that was passed in.
 pub data PitUsed { index: Size, name: Text, date: Date }
 
-// Where a density came from.
-pub type Source = pit(PitUsed)
+// Where a density came from. `:default` flags a value that no pit supports.
+pub type Source = pit(PitUsed) | default
 
 pub data Value { water_mm: Millimetres, density: Density, source: Source }
 

@@ -15,7 +15,7 @@ part water, pit, choice, season
 pub fn convert(stakes: [Stake], pits: [Pit], limits: Limits) -> Season {
   claim result.rows.size == stakes.size
   claim every index, row in result.rows {
-    row.stake == stakes[index] and follows_the_rules(row, pits, limits)
+    row.stake == stakes[index] and follows_the_rules(row, pits, limits, none)
   }
 
   // No value is a guess: each rests on a pit that's close enough in place and in time.
@@ -27,27 +27,64 @@ pub fn convert(stakes: [Stake], pits: [Pit], limits: Limits) -> Season {
     }
   }
 
-  Season.new(stakes.map(stake => row_for(stake, pits, limits)))
+  Season.new(stakes.map(stake => row_for(stake, pits, limits, none)))
 }
 
-fn row_for(stake: Stake, pits: [Pit], limits: Limits) -> Row {
-  claim result.stake == stake and follows_the_rules(result, pits, limits)
+// Like convert, but a stake with no qualifying pit gets `default_density`, and its value is flagged
+// with the source `:default`. This is the only way to get a default, so a program can ban it.
+pub restricted fn convert_with_default_density(
+  stakes: [Stake],
+  pits: [Pit],
+  limits: Limits,
+  default_density: Density,
+) -> Season {
+  weakens "A stake with no qualifying pit gets a density that nobody measured there."
 
-  index = choose_pit(stake, pits, limits) else return Row { stake, value: none }
-  pit = pits[index]
-  source: Source = :pit(PitUsed { index, name: pit.name, date: pit.date })
-  water_mm = water_equivalent(stake.depth_mm, pit.density)
-  Row { stake, value: Value { water_mm, density: pit.density, source } }
+  claim result.rows.size == stakes.size
+  claim every index, row in result.rows {
+    row.stake == stakes[index] and follows_the_rules(row, pits, limits, default_density)
+  }
+
+  // No guess passes for a measurement, and no measurement is set aside for a guess.
+  claim every row in result.rows {
+    row.value is some(value) and (value.source is :default) == has_no_pit(row.stake, pits, limits)
+  }
+
+  Season.new(stakes.map(stake => row_for(stake, pits, limits, default_density)))
+}
+
+fn row_for(stake: Stake, pits: [Pit], limits: Limits, default_density: Density?) -> Row {
+  claim result.stake == stake and follows_the_rules(result, pits, limits, default_density)
+
+  if choose_pit(stake, pits, limits) is some(index) {
+    pit = pits[index]
+    used = PitUsed { index, name: pit.name, date: pit.date }
+    return row_with(stake, pit.density, :pit(used))
+  }
+
+  density = default_density else return Row { stake, value: none }
+  row_with(stake, density, :default)
+}
+
+fn row_with(stake: Stake, density: Density, take source: Source) -> Row {
+  water_mm = water_equivalent(stake.depth_mm, density)
+  Row { stake, value: Value { water_mm, density, source } }
 }
 
 // What a row has to say about its stake.
-pub spec fn follows_the_rules(row: Row, pits: [Pit], limits: Limits) -> Bool {
-  value = row.value else return has_no_pit(row.stake, pits, limits)
+pub spec fn follows_the_rules(
+  row: Row,
+  pits: [Pit],
+  limits: Limits,
+  default_density: Density?,
+) -> Bool {
+  value = row.value else return has_no_pit(row.stake, pits, limits) and default_density is none
   is_rounded_half_up(value.water_mm, row.stake.depth_mm * value.density, 1000)
     and match value.source {
       :pit(used) => is_best_pit(used.index, row.stake, pits, limits)
         and value.density == pits[used.index].density
         and used.name == pits[used.index].name
         and used.date == pits[used.index].date
+      :default => has_no_pit(row.stake, pits, limits) and default_density == value.density
     }
 }

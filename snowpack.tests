@@ -140,3 +140,18 @@ test "a survey may have no stakes, or no pits" {
   expect convert([], [], limits).total == :complete(0)
   expect convert([stake_at(at(0, 0), january(10))], [], limits).total == :partial(0)
 }
+
+test "the default fills in only where no pit qualifies, and is flagged there" {
+  stakes = [stake_at(at(50, 0), january(10)), stake_at(at(51, 0), january(10), 1002)]
+  pits = [pit_at(at(0, 0), january(10), 300)]
+  season = convert_with_default_density(stakes, pits, limits, 250)
+  expect season.rows[0] == convert(stakes, pits, limits).rows[0]
+  expect season.rows[1].value == Value { water_mm: 251, density: 250, source: :default }
+  expect season.total == :complete(551) and season.refused().is_empty()
+}
+
+test "a pit that happens to have the default's density isn't flagged" {
+  pits = [pit_at(at(0, 0), january(10), 250)]
+  season = convert_with_default_density([stake_at(at(0, 0), january(10))], pits, limits, 250)
+  expect season.rows[0].value?.source is some(:pit(_))
+}
