@@ -1,0 +1,105 @@
+// Compares the package, as its users see it, with a plain version that shares none of its code.
+import snowpack { Density, Layer, Limits, Position, Row, Stake }
+import time { Date }
+
+// The world is small, so that ties and pits that are exactly at a limit are common.
+type Small = Int where 0 <= it <= 5
+
+data Spot { east: Small, north: Small, day: Small }
+data Reading { spot: Spot, depth: u16 }
+data Slab { thickness: u8, density: Density }
+data Dig { spot: Spot, top: Slab, below: List<Slab> }
+data Reach { distance: Small, days: Small }
+
+// A row's pit, if it has one, then its density and its water.
+type Answer = (Int?, Int, Int)
+
+fn rounded(numerator: Int, denominator: Int) -> Int {
+  numerator / denominator + if numerator % denominator * 2 >= denominator { 1 } else { 0 }
+}
+
+fn model(reading: Reading, digs: [Dig], reach: Reach, default: Density?) -> Answer? {
+  var candidates = List<(F64, Int, Int)>()
+  for index, dig in digs {
+    east = F64(dig.spot.east - reading.spot.east)
+    north = F64(dig.spot.north - reading.spot.north)
+    distance = (east * east + north * north).sqrt()
+    days = (dig.spot.day - reading.spot.day).abs()
+    if distance <= F64(reach.distance) and days <= reach.days {
+      candidates.push((distance, days, index))
+    }
+  }
+
+  best = candidates.min_by(each => each) else {
+    density = try default
+    return (none, density, rounded(density * reading.depth, 1000))
+  }
+
+  // Each millimetre of the pit is listed, so that a plain mean is the weighted one.
+  dig = digs[best.2]
+  millimetres = (dig.below + [dig.top]).flat_map(
+    slab => List.filled(Int(slab.thickness) + 1, Int(slab.density))
+  )
+  density = rounded(millimetres.sum(), millimetres.size)
+  (best.2, density, rounded(density * reading.depth, 1000))
+}
+
+fn position_of(spot: Spot) -> Position {
+  Position { east_m: i32(spot.east - 2), north_m: i32(spot.north - 2) }
+}
+
+fn date_of(spot: Spot) -> Date {
+  Date { year: 2026, month: 12, day: 29 }.plus_days(spot.day) else panic("that's a date")
+}
+
+fn pit_of(dig: Dig) -> snowpack.Pit {
+  layers = ([dig.top] + dig.below).map(slab => Layer {
+    thickness_mm: Int(slab.thickness) + 1,
+    density: slab.density,
+  })
+
+  snowpack.Pit("P", position_of(dig.spot), date_of(dig.spot), layers)
+}
+
+fn stake_of(reading: Reading) -> Stake {
+  Stake {
+    name: "S",
+    position: position_of(reading.spot),
+    date: date_of(reading.spot),
+    depth_mm: reading.depth,
+  }
+}
+
+fn answer_in(row: Row) -> Answer? {
+  value = try row.value
+  match value.source {
+    :pit(used) => (used.index, value.density, value.water_mm)
+    :default => (none, value.density, value.water_mm)
+  }
+}
+
+test "a season agrees with the plain version" (
+  readings: List<Reading>,
+  digs: List<Dig>,
+  reach: Reach,
+  default: Density?,
+) {
+  stakes = readings.map(stake_of)
+  pits = digs.map(pit_of)
+  limits = Limits { max_distance_m: u32(reach.distance), max_days: u32(reach.days) }
+  season = if default is some(density) {
+    snowpack.convert_with_default_density(stakes, pits, limits, density)
+  } else {
+    snowpack.convert(stakes, pits, limits)
+  }
+
+  expected = readings.map(reading => model(reading, digs, reach, default))
+  expect season.rows.map(row => row.stake) == stakes
+  expect season.rows.map(answer_in) == expected
+
+  refused = readings.filter(reading => model(reading, digs, reach, default) is none)
+  expect season.refused() == refused.map(stake_of)
+
+  total = i128(expected.filter_map(answer => answer).sum(answer => answer.2))
+  expect season.total == if refused.is_empty() { :complete(total) } else { :partial(total) }
+}
