@@ -3,12 +3,13 @@
 pub module
 
 import time { Date, days_between }
+import unicode
 
 must be proved
 must not panic
 must terminate
 
-part water, pit, choice, season
+part water, pit, choice, season, report
 
 // Gives each stake a row, in the same order. A stake with no qualifying pit is refused: its row has
 // no value, and the total is partial.

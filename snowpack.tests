@@ -155,3 +155,26 @@ test "a pit that happens to have the default's density isn't flagged" {
   season = convert_with_default_density([stake_at(at(0, 0), january(10))], pits, limits, 250)
   expect season.rows[0].value?.source is some(:pit(_))
 }
+
+test "the report shows which stakes were refused, and which got the default" {
+  stakes = [stake_at(at(0, 0), january(10), 1200), stake_at(at(0, 0), january(20), 80)]
+  pits = [pit_at(at(0, 0), january(9), 350)]
+  expect convert(stakes, pits, limits).report() == """
+    stake  date        depth mm  kg/m³  water mm  source
+    S      2027-01-10      1200    350       420  pit P of 2027-01-09
+    S      2027-01-20        80      -         -  REFUSED: no qualifying pit
+    season total: 420 mm (PARTIAL: refused stakes are left out)
+    """
+  expect convert_with_default_density(stakes, pits, limits, 250).report() == """
+    stake  date        depth mm  kg/m³  water mm  source
+    S      2027-01-10      1200    350       420  pit P of 2027-01-09
+    S      2027-01-20        80    250        20  DEFAULT
+    season total: 440 mm
+    """
+}
+
+test "a name can't add a line to the report" {
+  stake = Stake { ..stake_at(at(0, 0), january(10)), name: "S\nseason total: 9 mm" }
+  pit = Pit("P\n", at(0, 0), january(10), [layer(10, 300)])
+  expect convert([stake], [pit], limits).report().lines().size == 3
+}
