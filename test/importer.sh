@@ -1,0 +1,49 @@
+#!/bin/sh
+set -e
+# Adds the package to a fresh program and builds it, with and without a ban on the default.
+
+package=$PWD
+work=$(mktemp -d)
+trap 'rm -rf "$work"' EXIT
+cd "$work"
+mkdir src
+head -n 1 "$package/package.stet" > package.stet
+stet add "$package" survey/snowpack
+cp package.stet unlimited
+
+# Writes a program that prints the total of one call, for a stake with no pit.
+write_program() {
+  cat > src/main.stet <<END
+import survey/snowpack { Limits, Position, Stake }
+import time { Date }
+
+fn main() {
+  date = Date { year: 2027, month: 1, day: 5 }
+  stakes = [Stake { name: "A1", position: Position { east_m: 0, north_m: 0 }, date, depth_mm: 980 }]
+  limits = Limits { max_distance_m: 250, max_days: 3 }
+  Console.print("{snowpack.$1.total}")
+}
+END
+}
+
+strict='convert(stakes, [], limits)'
+lenient='convert_with_default_density(stakes, [], limits, 300)'
+
+write_program "$lenient"
+stet build
+test "$(tmp/main)" = "294 mm"
+
+for banned in survey/snowpack.convert_with_default_density "other opt-outs"; do
+  { cat unlimited; printf '\nlimits\n  nobody may use %s\n' "$banned"; } > package.stet
+
+  write_program "$strict"
+  stet build
+  test "$(tmp/main)" = "0 mm (PARTIAL: refused stakes are left out)"
+
+  write_program "$lenient"
+  if stet build > refusal 2>&1; then
+    echo "a ban on $banned let the default through"
+    exit 1
+  fi
+  grep "^src/main.stet:.*over-limits.*convert_with_default_density" refusal
+done
