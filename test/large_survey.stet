@@ -1,0 +1,28 @@
+// Converts a survey far larger than any that's walked, whose total doesn't fit in 32 bits.
+import snowpack { Layer, Limits, Pit, Position, Stake }
+import time { Date }
+
+const stake_count = 200_000
+const pit_count = 200
+
+fn main() -> u8 {
+  date = Date { year: 2027, month: 1, day: 5 }
+  layers = List.filled(1000, Layer { thickness_mm: 2, density: 500 })
+  var pits = List<Pit>()
+  for n in 0..pit_count {
+    pits.push(Pit("P{n}", Position { east_m: i32(n * 1000), north_m: 0 }, date, layers))
+  }
+
+  stakes = List.filled_by(stake_count, n => Stake {
+    name: "S{n}",
+    position: Position { east_m: i32(n), north_m: 0 },
+    date,
+    depth_mm: 60_001,
+  })
+
+  // Every pit qualifies for every stake, which is the most work that the choice can be.
+  season = snowpack.convert(stakes, pits, Limits { max_distance_m: 1_000_000, max_days: 0 })
+  lines = season.report().lines().size
+  Console.print("{season.total} in {lines} lines")
+  if season.total == :complete(30_001 * stake_count) and lines == stake_count + 2 { 0 } else { 1 }
+}
