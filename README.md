@@ -1,3 +1,76 @@
 # snowpack
 
-A Stet package that converts stake snow depths to water equivalent, using the densities from dated snow pits.
+A Stet package that converts stake snow depths to water equivalent, using the densities from dated snow pits. A stake with no qualifying pit is refused and reported, unless you explicitly permit a default density.
+
+## Using it
+Add it to your project with `stet add PATH/TO/THIS/FOLDER survey/snowpack`. It needs no grants.
+
+```stet
+import survey/snowpack { Layer, Limits, Pit, Position, Stake }
+import time { Date }
+
+fn main() {
+  date = Date { year: 2027, month: 1, day: 5 }
+  pit = Pit("meadow", Position { east_m: 0, north_m: 0 }, date, [
+    Layer { thickness_mm: 300, density: 180 },
+    Layer { thickness_mm: 900, density: 340 },
+  ])
+
+  stakes = [
+    Stake { name: "A1", position: Position { east_m: 30, north_m: 40 }, date, depth_mm: 1215 },
+    Stake { name: "A2", position: Position { east_m: 900, north_m: 0 }, date, depth_mm: 980 },
+  ]
+
+  season = snowpack.convert(stakes, [pit], Limits { max_distance_m: 250, max_days: 3 })
+  Console.print(season.report())
+}
+```
+```text
+stake  date        depth mm  kg/m³  water mm  source
+A1     2027-01-05      1215    300       365  pit meadow of 2027-01-05
+A2     2027-01-05       980      -         -  REFUSED: no qualifying pit
+season total: 365 mm (PARTIAL: refused stakes are left out)
+```
+
+| A season's | What it is |
+|-|-|
+| `rows` | One for each stake, in order. A row has its `stake`, and a `value` that's none if the stake was refused |
+| `rows[i].value` | `water_mm`, the `density` that was used, and its `source`: `:pit(used)`, with the pit's index, name and date, or `:default` |
+| `total` | The sum of the values: `:complete(mm)`, or `:partial(mm)` if any stake was refused |
+| `refused()` | The stakes that got no value |
+| `report()` | The table as text, as above |
+
+Positions are whole metres on one flat grid, such as a UTM zone, and not degrees. Depths are millimetres, a layer is at least 1 mm thick, and densities are 1 to 1000 kg/m³. Check numbers from a file with `Millimetres.of(n)`, `Thickness.of(n)` and `Density.of(n)`, which return none for one that's out of range. Passing such a number unchecked panics in your code. `Pit(…)` fails with `NoLayers` if it's given none.
+
+## The rules
+- A pit qualifies if it's within `max_distance_m` in a straight line, and within `max_days` before or after the stake. Exactly at a limit counts.
+- Of those, the nearest is used, then the closest in date, then the first in the list.
+- A pit's density is the mean of its layers, weighted by thickness and rounded half up to a whole kg/m³.
+- Water equivalent is depth × density / 1000, rounded half up to a whole millimetre.
+
+## A default density
+If your pits are sparse, call `snowpack.convert_with_default_density(stakes, pits, limits, 300)` in place of `convert`. Each stake with no qualifying pit then gets 300 kg/m³ and the source `:default`, which the report shows as `DEFAULT`. demo/main.stet makes both calls.
+
+That function is the only way to get a default, and it's marked as an opt-out. To ban it, put this in your program's package.stet, or add the second line to the `limits` block that's there. `nobody may use other opt-outs` bans it too.
+
+```text
+limits
+  nobody may use survey/snowpack.convert_with_default_density
+```
+
+## What's proved
+For every survey:
+- Each stake gets one row, in order. Its pit and its water equivalent follow the four rules above.
+- `convert` never uses a default. It refuses exactly the stakes that have no qualifying pit, and `refused()` lists those.
+- With a default, every stake gets a value. Exactly those with no qualifying pit are flagged, and they get the density that you gave.
+- The total is the sum of the stake values, and is partial exactly when a stake was refused.
+- The water is never deeper than the snow, and deeper or denser snow never holds less.
+- The package's calls end, and don't overflow or panic, given enough memory.
+
+The proofs rely on the standard library's calendar to count days.
+
+## What's only tested
+- The text of the report and of the total, including the `DEFAULT` and `REFUSED` marks.
+- That `refused()` keeps the stakes' order.
+- That a program which bans the default doesn't build if it asks for one.
+- That a survey of 200,000 stakes and 200 pits is converted. Every stake is compared with every pit, so the time grows with their product.
