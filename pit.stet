@@ -55,12 +55,7 @@ fn mean_density(layers: [Layer]) -> Density {
   claim is_mean_density(result, layers)
 
   var mass: i128 = 0, thickness: i128 = 0
-  for at, layer in layers {
-    invariant mass == layers[..at].sum(each => each.thickness_mm * each.density)
-    invariant thickness == layers[..at].sum(each => each.thickness_mm)
-    invariant at <= thickness <= at * 0xffff_ffff
-    invariant thickness <= mass <= 1000 * thickness
-
+  for layer in layers {
     mass += layer.thickness_mm * layer.density
     thickness += layer.thickness_mm
   }

@@ -31,9 +31,7 @@ fn Season.new(take rows: List<Row>) -> Season {
   claim result.rows == old rows
 
   var total_mm: i128 = 0
-  for at, row in rows {
-    invariant total_mm == water_in(rows[..at]) and 0 <= total_mm <= at * 0xffff_ffff
-
+  for row in rows {
     if row.value is some(value) { total_mm += value.water_mm }
   }
 
