@@ -11,6 +11,12 @@ must terminate
 
 part water, pit, choice, season, report
 
+// Only the two conversions lead to a water equivalent or a Season. The helpers between, such as
+// row_for, trust any density that they're given, so through one of those an importer could get a
+// default that no ban would see.
+claim never uses water_equivalent except [convert, convert_with_default_density]
+claim never uses Season.new except [convert, convert_with_default_density]
+
 // Gives each stake a row, in the same order. A stake with no qualifying pit is refused: its row has
 // no value, and the total is partial.
 pub fn convert(stakes: [Stake], pits: [Pit], limits: Limits) -> Season {
