@@ -4,6 +4,9 @@ part of snowpack
 
 Total is Shown {
   fn text(self) -> Text {
+    claim if self is :complete(mm) { result == "{mm} mm" }
+    claim if self is :partial(mm) { result == "{mm} mm (PARTIAL: refused stakes are left out)" }
+
     match self {
       :complete(mm) => "{mm} mm"
       :partial(mm) => "{mm} mm (PARTIAL: refused stakes are left out)"
@@ -13,14 +16,31 @@ Total is Shown {
 
 // Returns a heading, a line for each stake and then the total, with no newline at the end.
 pub fn Season.report(self) -> Text {
+  // The text is the whole table, as the library laid it out, and then the total.
+  claim any unicode.format_table(cells, _) returned laid_out {
+    is_table_of(cells, @rows) and result == "{laid_out}season total: {@total}"
+  }
+
   var lines = List<List<Text>>()
   lines.push(["stake", "date", "depth mm", "kg/m³", "water mm", "source"])
-  for row in @rows { lines.push(cells_of(row)) }
+  for index, row in @rows {
+    invariant is_table_of(lines, @rows[..index])
+
+    lines.push(cells_of(row))
+  }
+
   columns = unicode.format_table(lines, [:left, :left, :right, :right, :right, :left])
   "{columns}season total: {@total}"
 }
 
 fn cells_of(row: Row) -> List<Text> {
+  claim shows(result, row)
+
+  // Whatever a pit is called, a guess or a refusal can't be read as a measurement, or the reverse.
+  claim result[5].starts_with("pit ") == (row.value?.source is some(:pit(_)))
+  claim result[5].starts_with("DEFAULT") == (row.value?.source is some(:default))
+  claim result[5].starts_with("REFUSED") == (row.value is none)
+
   stake = row.stake
   cells: List<Text> = [stake.name, "{stake.date}", "{stake.depth_mm}"]
   value = row.value else return cells + ["-", "-", "REFUSED: no qualifying pit"]
@@ -30,4 +50,27 @@ fn cells_of(row: Row) -> List<Text> {
   }
 
   cells + ["{value.density}", "{value.water_mm}", source]
+}
+
+// Whether `lines` is the heading, and then a line for each row, in order.
+spec fn is_table_of(lines: [List<Text>], rows: [Row]) -> Bool {
+  lines.size == rows.size + 1
+    and lines[0] == ["stake", "date", "depth mm", "kg/m³", "water mm", "source"]
+    and every index, row in rows { shows(lines[index + 1], row) }
+}
+
+// Whether each cell says what its heading promises about the row.
+spec fn shows(cells: [Text], row: Row) -> Bool {
+  cells.size == 6
+    and cells[0] == row.stake.name
+    and cells[1] == "{row.stake.date}"
+    and cells[2] == "{row.stake.depth_mm}"
+    and if row.value is some(value) {
+      cells[3] == "{value.density}" and cells[4] == "{value.water_mm}" and match value.source {
+        :pit(used) => cells[5] == "pit {used.name} of {used.date}"
+        :default => cells[5] == "DEFAULT"
+      }
+    } else {
+      cells[3] == "-" and cells[4] == "-" and cells[5] == "REFUSED: no qualifying pit"
+    }
 }
