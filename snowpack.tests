@@ -178,3 +178,57 @@ test "a name can't add a line to the report" {
   pit = Pit("P\n", at(0, 0), january(10), [layer(10, 300)])
   expect convert([stake], [pit], limits).report().lines().size == 3
 }
+
+test "bare ground keeps its line in the report, and its mark" {
+  stakes = [stake_at(at(0, 0), january(10), 0), stake_at(at(0, 0), january(20), 0)]
+  pits = [pit_at(at(0, 0), january(9), 350)]
+  expect convert(stakes, pits, limits).report() == """
+    stake  date        depth mm  kg/m³  water mm  source
+    S      2027-01-10         0    350         0  pit P of 2027-01-09
+    S      2027-01-20         0      -         -  REFUSED: no qualifying pit
+    season total: 0 mm (PARTIAL: refused stakes are left out)
+    """
+  expect convert_with_default_density(stakes, pits, limits, 250).report() == """
+    stake  date        depth mm  kg/m³  water mm  source
+    S      2027-01-10         0    350         0  pit P of 2027-01-09
+    S      2027-01-20         0    250         0  DEFAULT
+    season total: 0 mm
+    """
+}
+
+// Expects a line for a measured stake and one for a stake with no pit, each ending in its own mark.
+fn expect_marks(stake_name: Str, pit_name: Str, depth_mm: Millimetres) {
+  near = Stake { name: stake_name, position: at(0, 0), date: january(10), depth_mm }
+  stakes = [near, Stake { ..near, position: at(51, 0) }]
+  pits = [Pit(pit_name, at(0, 0), january(9), [layer(10, 300)])]
+
+  strict = convert(stakes, pits, limits).report()
+  expect strict.lines() is [_, measured, refused, _]
+    and measured.ends_with(" of 2027-01-09")
+    and refused.ends_with("  REFUSED: no qualifying pit")
+
+  lenient = convert_with_default_density(stakes, pits, limits, 250).report()
+  expect lenient.lines() is [_, measured, guessed, _]
+    and measured.ends_with(" of 2027-01-09")
+    and guessed.ends_with("  DEFAULT")
+}
+
+test "any names and depth keep their lines and marks" (
+  stake_name: Text,
+  pit_name: Text,
+  depth_mm: Millimetres,
+) {
+  expect_marks(stake_name, pit_name, depth_mm)
+}
+
+test "a name that's blank, very long or like a mark doesn't change the marks" {
+  name: Text = each("", " ", "DEFAULT", "REFUSED: no qualifying pit", "a\r\nb", "x".repeat(10_000))
+  expect_marks(name, name, 1000)
+}
+
+test "a name can't send a terminal the codes that would hide a mark" {
+  code: Text = each("\r", "\u{8}", "\u{1b}[8m", "\u{202e}", "\u{2028}")
+  stake = Stake { ..stake_at(at(0, 0), january(10)), name: "S{code}" }
+  pit = Pit("P{code}", at(0, 0), january(10), [layer(10, 300)])
+  expect not convert([stake], [pit], limits).report().contains(code)
+}

@@ -78,23 +78,26 @@ fn answer_in(row: Row) -> Answer? {
   }
 }
 
+fn season_of(readings: [Reading], digs: [Dig], reach: Reach, default: Density?) -> snowpack.Season {
+  stakes = readings.map(stake_of)
+  pits = digs.map(pit_of)
+  limits = Limits { max_distance_m: u32(reach.distance), max_days: u32(reach.days) }
+  if default is some(density) {
+    snowpack.convert_with_default_density(stakes, pits, limits, density)
+  } else {
+    snowpack.convert(stakes, pits, limits)
+  }
+}
+
 test "a season agrees with the plain version" (
   readings: List<Reading>,
   digs: List<Dig>,
   reach: Reach,
   default: Density?,
 ) {
-  stakes = readings.map(stake_of)
-  pits = digs.map(pit_of)
-  limits = Limits { max_distance_m: u32(reach.distance), max_days: u32(reach.days) }
-  season = if default is some(density) {
-    snowpack.convert_with_default_density(stakes, pits, limits, density)
-  } else {
-    snowpack.convert(stakes, pits, limits)
-  }
-
+  season = season_of(readings, digs, reach, default)
   expected = readings.map(reading => model(reading, digs, reach, default))
-  expect season.rows.map(row => row.stake) == stakes
+  expect season.rows.map(row => row.stake) == readings.map(stake_of)
   expect season.rows.map(answer_in) == expected
 
   refused = readings.filter(reading => model(reading, digs, reach, default) is none)
@@ -102,4 +105,35 @@ test "a season agrees with the plain version" (
 
   total = i128(expected.filter_map(answer => answer).sum(answer => answer.2))
   expect season.total == if refused.is_empty() { :complete(total) } else { :partial(total) }
+}
+
+// What the report should say about a reading, with one space between columns.
+fn line_for(reading: Reading, answer: Answer?, digs: [Dig]) -> Text {
+  start = "S {date_of(reading.spot)} {reading.depth}"
+  (pit, density, water) = answer else return "{start} - - REFUSED: no qualifying pit"
+  index = pit else return "{start} {density} {water} DEFAULT"
+  "{start} {density} {water} pit P of {date_of(digs[index].spot)}"
+}
+
+test "the report's text agrees with the plain version" (
+  readings: List<Reading>,
+  digs: List<Dig>,
+  reach: Reach,
+  default: Density?,
+) {
+  var expected: List<Text> = ["stake date depth mm kg/m³ water mm source"]
+  var total = 0, note = ""
+  for reading in readings {
+    answer = model(reading, digs, reach, default)
+    expected.push(line_for(reading, answer, digs))
+    if answer is some((_, _, water)) {
+      total += water
+    } else {
+      note = " (PARTIAL: refused stakes are left out)"
+    }
+  }
+
+  expected.push("season total: {total} mm{note}")
+  report = season_of(readings, digs, reach, default).report()
+  expect report.lines().map(line => line.words().list().join(" ")) == expected
 }
