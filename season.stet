@@ -50,5 +50,15 @@ pub fn Season.refused(self) -> List<Stake> {
     any row in @rows { row.stake == stake and row.value is none }
   }
 
+  // A refused stake's place in the list is the number of refusals before it.
+  claim every index, row in @rows {
+    if row.value is none {
+      result[@rows[..index].count(each => each.value is none)] == row.stake
+    }
+  } by {
+    prove @rows == @rows[..index] + @rows[index..]
+    filter_join(@rows[..index], @rows[index..], each => each.value is none)
+  }
+
   @rows.filter(row => row.value is none).map(row => row.stake)
 }
