@@ -13,7 +13,16 @@ test "half a millimetre of water rounds up, and anything less rounds down" {
 
 test "impossible measurements are turned away" {
   expect Millimetres.of(-1) is none
+  expect Millimetres.of(0x1_0000_0000) is none
+  expect Thickness.of(0) is none
   expect Density.of(0) is none and Density.of(1001) is none
+}
+
+// The proofs take these ranges as given, so they'd still pass if one were narrowed.
+test "measurements at the ends of their ranges are accepted" {
+  expect Millimetres.of(0) == 0 and Millimetres.of(0xffff_ffff) == 0xffff_ffff
+  expect Thickness.of(1) == 1 and Thickness.of(0xffff_ffff) == 0xffff_ffff
+  expect Density.of(1) == 1 and Density.of(1000) == 1000
 }
 
 fn january(day: Int) -> Date { Date.of(2027, 1, day) else panic("January has no day {day}") }
