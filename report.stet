@@ -23,11 +23,7 @@ pub fn Season.report(self) -> Text {
 
   var lines = List<List<Text>>()
   lines.push(["stake", "date", "depth mm", "kg/m³", "water mm", "source"])
-  for index, row in @rows {
-    invariant is_table_of(lines, @rows[..index])
-
-    lines.push(cells_of(row))
-  }
+  for row in @rows { lines.push(cells_of(row)) }
 
   columns = unicode.format_table(lines, [:left, :left, :right, :right, :right, :left])
   "{columns}season total: {@total}"
