@@ -11,11 +11,12 @@
 ## What must always hold
 1. A stake never gets its density from a pit that's too far away or too many days apart.
 2. No density is guessed unless I asked for a default through the one marked function, and even then a qualifying pit is always used first.
-3. Every value that rests on the default is flagged.
+3. Every value that rests on the default is flagged, in the rows and in the report.
 4. A water equivalent is depth times density divided by 1000, rounded half up, and is never deeper than the snow.
 5. The season total is the sum of the stake values.
-6. No stake goes missing. One with no qualifying pit and no default is reported, and has no value.
+6. No stake goes missing, from the rows or from the report. One with no qualifying pit and no default is reported, and has no value.
 
 ## Other rules
 - A stake on bare ground (depth 0) needs a qualifying pit or the default, like any other.
 - Names are only labels. They may be empty or repeated, and nothing is merged by name.
+- The report shows a control character in a name, such as a newline, as U+FFFD, so that it can't break the table. The rows keep the name as it was given.

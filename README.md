@@ -40,7 +40,7 @@ season total: 365 mm (PARTIAL: refused stakes are left out)
 | `refused()` | The stakes that got no value |
 | `report()` | The table as text, as above |
 
-Positions are whole metres on one flat grid, such as a UTM zone, and not degrees. Depths are millimetres, a layer is at least 1 mm thick, and densities are 1 to 1000 kg/m³. Check numbers from a file with `Millimetres.of(n)`, `Thickness.of(n)` and `Density.of(n)`, which return none for one that's out of range. Passing such a number unchecked panics in your code. `Pit(…)` fails with `NoLayers` if it's given none.
+Positions are whole metres on one flat grid, such as a UTM zone, and not degrees. Depths and thicknesses are millimetres that fit in 32 bits, a layer is at least 1 mm thick, and densities are 1 to 1000 kg/m³. Check numbers from a file with `Millimetres.of(n)`, `Thickness.of(n)` and `Density.of(n)`, which return none for one that's out of range. Passing such a number unchecked panics in your code. `Pit(…)` fails with `NoLayers` if it's given none.
 
 ## The rules
 - A pit qualifies if it's within `max_distance_m` in a straight line, and within `max_days` before or after the stake. Exactly at a limit counts.
@@ -51,7 +51,7 @@ Positions are whole metres on one flat grid, such as a UTM zone, and not degrees
 ## A default density
 If your pits are sparse, call `snowpack.convert_with_default_density(stakes, pits, limits, 300)` in place of `convert`. Each stake with no qualifying pit then gets 300 kg/m³ and the source `:default`, which the report shows as `DEFAULT`. demo/main.stet makes both calls.
 
-That function is the only way to get a default, and it's marked as an opt-out. To ban it, put this in your program's package.stet, or add the second line to the `limits` block that's there. `nobody may use other opt-outs` bans it too.
+That function is the only way to get a default, and it's marked as an opt-out. To ban it, put this in your program's package.stet, or add the second line to the `limits` block that's there. `nobody may use other opt-outs` bans it too, and so does a function's `uses` list that doesn't name it.
 
 ```text
 limits
@@ -61,16 +61,26 @@ limits
 ## What's proved
 For every survey:
 - Each stake gets one row, in order. Its pit and its water equivalent follow the four rules above.
-- `convert` never uses a default. It refuses exactly the stakes that have no qualifying pit, and `refused()` lists those.
+- `convert` never uses a default. It refuses exactly the stakes that have no qualifying pit, and `refused()` lists those, in order.
 - With a default, every stake gets a value. Exactly those with no qualifying pit are flagged, and they get the density that you gave.
 - The total is the sum of the stake values, and is partial exactly when a stake was refused.
 - The water is never deeper than the snow, and deeper or denser snow never holds less.
+- The report's table has a line for each stake, in order, with its name, date, depth, density, water and source. The source is `DEFAULT` exactly where the default was used, and `REFUSED` exactly where the stake was refused. The total follows, marked `PARTIAL` exactly when it's partial.
 - The package's calls end, and don't overflow or panic, given enough memory.
 
-The proofs rely on the standard library's calendar to count days.
+The compiler also checks that an importer can reach the water formula, or the function that makes a season, only through `convert` and `convert_with_default_density`.
+
+## Where the proofs stop
+- The report is proved up to the cells that it gives the standard library's `unicode.format_table`, and to print all that comes back. The layout itself is only tested.
+- The proofs rely on the standard library to count days, and to write dates and numbers.
+- They take your survey as true. A pit that you invent counts like one that was dug, and no ban sees it.
+
+## What's checked at run time
+The ranges of depths, thicknesses and densities are checked where your code makes those values, unless the compiler can prove that they fit.
 
 ## What's only tested
-- The text of the report and of the total, including the `DEFAULT` and `REFUSED` marks.
-- That `refused()` keeps the stakes' order.
-- That a program which bans the default doesn't build if it asks for one.
+- The report's finished text: that its columns line up, and that no name can add a line or displace a mark. Generated surveys are compared with a plain version, line by line.
+- That the ranges of depths, thicknesses and densities are the ones given above.
+- That a program doesn't build if it asks for a default that its limits ban, or that its `uses` list leaves out.
+- That the package offers no function but those on this page, so there's no other that could guess a density.
 - That a survey of 200,000 stakes and 200 pits is converted. Every stake is compared with every pit, so the time grows with their product.
