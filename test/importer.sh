@@ -63,3 +63,13 @@ for banned in survey/snowpack.convert_with_default_density "other opt-outs"; do
   fi
   grep "^src/main.stet:.*over-limits.*convert_with_default_density" refusal
 done
+
+# README.md offers a `uses` list as a ban, so it has to hold when another module makes the call.
+cp unlimited package.stet
+write_program "$lenient"
+sed 's/^fn main/pub fn show/' src/main.stet > src/helper.stet
+printf 'import ./helper\n\nfn main() uses Console { helper.show() }\n' > src/main.stet
+if stet build > refusal 2>&1; then
+  echo "a uses list let the default through another module, and the total is $(tmp/main)"
+  exit 1
+fi
