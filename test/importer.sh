@@ -1,75 +1,112 @@
 #!/bin/sh
 set -e
-# Adds the package to a fresh program and builds it, with and without a ban on the default, and
-# with a `uses` list that does or doesn't name it.
+# Adds the package to fresh programs and builds them. Each ban that README.md offers has to stop the
+# default wherever the call is written, and has to let `convert` through.
 
 package=$PWD
 work=$(mktemp -d)
 trap 'rm -rf "$work"' EXIT
-cd "$work"
-mkdir src
-head -n 1 "$package/package.stet" > package.stet
-stet add "$package" survey/snowpack
-cp package.stet unlimited
-
-# Writes a program that prints the total of one call, for a stake with no pit. A second argument
-# is the `uses` list of its main.
-write_program() {
-  cat > src/main.stet <<END
-import survey/snowpack { Limits, Position, Stake }
-import time { Date }
-
-fn main() ${2:+uses $2 }{
-  date = Date { year: 2027, month: 1, day: 5 }
-  stakes = [Stake { name: "A1", position: Position { east_m: 0, north_m: 0 }, date, depth_mm: 980 }]
-  limits = Limits { max_distance_m: 250, max_days: 3 }
-  Console.print("{snowpack.$1.total}")
-}
-END
-}
 
 strict='convert(stakes, [], limits)'
 lenient='convert_with_default_density(stakes, [], limits, 300)'
 
-write_program "$lenient"
-stet build
-test "$(tmp/main)" = "294 mm"
+# Makes an empty project that has the package, and goes there.
+new_project() {
+  cd "$(mktemp -d "$work/XXXXXX")"
+  head -n 1 "$package/package.stet" > package.stet
+  stet add "$package" survey/snowpack
+}
+
+# Prints a module whose `total` makes one call, for a stake with no pit. A second argument is that
+# function's `uses` list.
+module_with() {
+  cat <<END
+import survey/snowpack { Limits, Position, Stake }
+import time { Date }
+
+pub fn total() -> snowpack.Total ${2:+uses $2 }{
+  date = Date { year: 2027, month: 1, day: 5 }
+  stakes = [Stake { name: "A1", position: Position { east_m: 0, north_m: 0 }, date, depth_mm: 980 }]
+  limits = Limits { max_distance_m: 250, max_days: 3 }
+  snowpack.$1.total
+}
+END
+}
+
+# Makes a program that prints the total of the call $2, which is written in the place $1. A third
+# argument is the `uses` list of its main.
+new_program() {
+  new_project
+  mkdir src
+  case $1 in
+    main)
+      module_with "$2" > src/main.stet
+      total=total
+      ;;
+    module)
+      module_with "$2" > src/helper.stet
+      echo 'import ./helper' > src/main.stet
+      total=helper.total
+      ;;
+    package)
+      program=$PWD
+      new_project
+      library=$PWD
+      { echo 'pub module'; module_with "$2" snowpack.convert_with_default_density; } > helper.stet
+      cd "$program"
+      stet add "$library" other/helper
+      awk '{ print } $2 == "other/helper" { print "  may use snowpack.convert_with_default_density" }' \
+        package.stet > granted
+      mv granted package.stet
+      echo 'import other/helper' > src/main.stet
+      total=helper.total
+      ;;
+  esac
+
+  printf '\nfn main() %s{ Console.print("{%s()}") }\n' "${3:+uses $3 }" $total >> src/main.stet
+}
+
+# Like new_program, but $3 is a ban.
+new_program_under() {
+  case $3 in
+    uses*) new_program "$1" "$2" "${3#uses }" ;;
+    *) new_program "$1" "$2"; printf '\nlimits\n  %s\n' "$3" >> package.stet ;;
+  esac
+}
+
+for place in main module package; do
+  new_program $place "$lenient"
+  stet build
+  test "$(tmp/main)" = "294 mm"
+
+  for ban in \
+    "nobody may use survey/snowpack.convert_with_default_density" \
+    "nobody may use other opt-outs" \
+    "uses Console"
+  do
+    new_program_under $place "$strict" "$ban"
+    stet build
+    test "$(tmp/main)" = "0 mm (PARTIAL: refused stakes are left out)"
+
+    new_program_under $place "$lenient" "$ban"
+    if stet build > refusal 2>&1; then
+      echo "\`$ban\` let the default through, from a call in the $place"
+      exit 1
+    fi
+    grep -E "error: (over-limits|missing-uses):.*convert_with_default_density" refusal
+  done
+done
 
 # A ban only needs the function's `weakens`. It's `restricted` that makes a `uses` list name it.
-write_program "$strict" Console
+new_program main "$strict" Console
 stet check
 
-write_program "$lenient" "Console, snowpack.convert_with_default_density"
+new_program main "$lenient" "Console, snowpack.convert_with_default_density"
 stet check
 
-write_program "$lenient" Console
+new_program main "$lenient" Console
 if stet check > refusal 2>&1; then
   echo "a uses list that doesn't name the default let it through"
   exit 1
 fi
 grep "^src/main.stet:.*missing-uses.*convert_with_default_density" refusal
-
-for banned in survey/snowpack.convert_with_default_density "other opt-outs"; do
-  { cat unlimited; printf '\nlimits\n  nobody may use %s\n' "$banned"; } > package.stet
-
-  write_program "$strict"
-  stet build
-  test "$(tmp/main)" = "0 mm (PARTIAL: refused stakes are left out)"
-
-  write_program "$lenient"
-  if stet build > refusal 2>&1; then
-    echo "a ban on $banned let the default through"
-    exit 1
-  fi
-  grep "^src/main.stet:.*over-limits.*convert_with_default_density" refusal
-done
-
-# README.md offers a `uses` list as a ban, so it has to hold when another module makes the call.
-cp unlimited package.stet
-write_program "$lenient"
-sed 's/^fn main/pub fn show/' src/main.stet > src/helper.stet
-printf 'import ./helper\n\nfn main() uses Console { helper.show() }\n' > src/main.stet
-if stet build > refusal 2>&1; then
-  echo "a uses list let the default through another module, and the total is $(tmp/main)"
-  exit 1
-fi
