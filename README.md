@@ -51,12 +51,14 @@ Positions are whole metres on one flat grid, such as a UTM zone, and not degrees
 ## A default density
 If your pits are sparse, call `snowpack.convert_with_default_density(stakes, pits, limits, 300)` in place of `convert`. Each stake with no qualifying pit then gets 300 kg/m³ and the source `:default`, which the report shows as `DEFAULT`. demo/main.stet makes both calls.
 
-That function is the only way to get a default, and it's marked as an opt-out. To ban it, put this in your program's package.stet, or add the second line to the `limits` block that's there. `nobody may use other opt-outs` bans it too, and so does a function's `uses` list that doesn't name it.
+That function is the only way to get a default, and it's marked as an opt-out. To ban it, put this in your program's package.stet, or add the second line to the `limits` block that's there. `nobody may use other opt-outs` bans it too. Either line covers all of your modules and the packages that they use.
 
 ```text
 limits
   nobody may use survey/snowpack.convert_with_default_density
 ```
+
+Don't rely on a `uses` list as a ban. It has to name the function only if the call is in the same module, so `fn main() uses Console` can still get a default through another.
 
 ## What's proved
 For every survey:
@@ -81,6 +83,6 @@ The ranges of depths, thicknesses and densities are checked where your code make
 ## What's only tested
 - The report's finished text: that its columns line up, and that no name can add a line or displace a mark. Generated surveys are compared with a plain version, line by line.
 - That the ranges of depths, thicknesses and densities are the ones given above.
-- That a program doesn't build if it asks for a default that its limits ban, or that its `uses` list leaves out.
+- That a program doesn't build if its limits ban the default and it asks for one, in main's module, in another, or through a package.
 - That the package offers no function but those on this page, so there's no other that could guess a density.
 - That a survey of 200,000 stakes and 200 pits is converted. Every stake is compared with every pit, so the time grows with their product.

@@ -66,12 +66,8 @@ new_program() {
   printf '\nfn main() %s{ Console.print("{%s()}") }\n' "${3:+uses $3 }" $total >> src/main.stet
 }
 
-# Like new_program, but $3 is a ban.
-new_program_under() {
-  case $3 in
-    uses*) new_program "$1" "$2" "${3#uses }" ;;
-    *) new_program "$1" "$2"; printf '\nlimits\n  %s\n' "$3" >> package.stet ;;
-  esac
+ban() {
+  printf '\nlimits\n  nobody may use %s\n' "$1" >> package.stet
 }
 
 for place in main module package; do
@@ -79,25 +75,24 @@ for place in main module package; do
   stet build
   test "$(tmp/main)" = "294 mm"
 
-  for ban in \
-    "nobody may use survey/snowpack.convert_with_default_density" \
-    "nobody may use other opt-outs" \
-    "uses Console"
-  do
-    new_program_under $place "$strict" "$ban"
+  for banned in survey/snowpack.convert_with_default_density "other opt-outs"; do
+    new_program $place "$strict"
+    ban "$banned"
     stet build
     test "$(tmp/main)" = "0 mm (PARTIAL: refused stakes are left out)"
 
-    new_program_under $place "$lenient" "$ban"
+    new_program $place "$lenient"
+    ban "$banned"
     if stet build > refusal 2>&1; then
-      echo "\`$ban\` let the default through, from a call in the $place"
+      echo "a ban on $banned let the default through, from a call in the $place"
       exit 1
     fi
-    grep -E "error: (over-limits|missing-uses):.*convert_with_default_density" refusal
+    grep "error: over-limits:.*convert_with_default_density" refusal
   done
 done
 
-# A ban only needs the function's `weakens`. It's `restricted` that makes a `uses` list name it.
+# A ban only needs the function's `weakens`. It's `restricted` that makes a `uses` list name it,
+# though only in the module that makes the call, which is why such a list isn't a ban.
 new_program main "$strict" Console
 stet check
 
