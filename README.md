@@ -84,5 +84,5 @@ The ranges of depths, thicknesses and densities are checked where your code make
 - The report's finished text: that its columns line up, and that no name can add a line or displace a mark. Generated surveys are compared with a plain version, line by line.
 - That the ranges of depths, thicknesses and densities are the ones given above.
 - That a program doesn't build if its limits ban the default and it asks for one, in main's module, in another, or through a package.
-- That the package offers no function but those on this page, so there's no other that could guess a density.
+- That the package offers no function but those on this page, and no field or parameter that you can leave out, so nothing else could guess a density, a depth or a limit.
 - That a survey of 200,000 stakes and 200 pits is converted. Every stake is compared with every pit, so the time grows with their product.

@@ -1,10 +1,11 @@
 #!/bin/sh
 set -e
-# Lists the functions that an importer can call, in every public module of the package.
+# Lists all that an importer can use, in every public module of the package.
 #
-# No claim can cover a function that hasn't been written, and a new one could guess a density by
-# its own arithmetic, or by inventing a pit. So before you add one to this list, make sure that it
-# gives no value to a stake without a qualifying pit (NOTES.md, rule 2).
+# The claims only cover what's there, from the values that it's given. A new function, or a type's
+# `text`, could guess a density by its own arithmetic. A default for a field or a parameter, such as
+# a layer's density, would pass for a measurement. So before you change this list, make sure that no
+# stake can get a value that nobody measured or asked for (NOTES.md, rule 2).
 
 package=$PWD
 work=$(mktemp -d)
@@ -12,13 +13,35 @@ trap 'rm -rf "$work"' EXIT
 cd "$work"
 head -n 1 "$package/package.stet" > package.stet
 stet add "$package" survey/snowpack
-stet doc survey/snowpack --quiet > interface
-sed -n 's/^| \(.* fn [A-Za-z0-9_.]*\).*/\1/p' interface | LC_ALL=C sort > functions
+stet doc survey/snowpack > interface
 
-diff -u - functions <<END
-pub fn Pit.new
-pub fn Season.refused
-pub fn Season.report
-pub fn convert
-pub restricted fn convert_with_default_density
+# Keeps the declarations, without their comments, the files' names or the summary of names.
+sed -n 's/^| //p' interface |
+  sed -e 's| *//.*||' -e 's/ weakens ".*//' |
+  grep -v -e '^$' -e '^deps/' -e '^import ' -e '^snowpack has: ' |
+  LC_ALL=C sort > declarations
+
+diff -u - declarations <<END
+NoLayers is Shown
+Total is Shown
+pub data Layer { thickness_mm: Thickness, density: Density }
+pub data Limits { max_distance_m: u32, max_days: u32 }
+pub data NoLayers { pit_name: Text }
+pub data PitUsed { index: Size, name: Text, date: Date }
+pub data Position { east_m: i32, north_m: i32 }
+pub data Row { stake: Stake, value: Value? }
+pub data Stake { name: Text, position: Position, date: Date, depth_mm: Millimetres }
+pub data Value { water_mm: Millimetres, density: Density, source: Source }
+pub fn Pit.new(name: Str, position: Position, date: Date, layers: [Layer]) -> Pit fails NoLayers
+pub fn Season.refused(self) -> List<Stake>
+pub fn Season.report(self) -> Text
+pub fn convert(stakes: [Stake], pits: [Pit], limits: Limits) -> Season
+pub restricted fn convert_with_default_density(stakes: [Stake], pits: [Pit], limits: Limits, default_density: Density) -> Season
+pub type Density = Int where 1 <= it <= 1000
+pub type Millimetres = Int where 0 <= it <= 0xffff_ffff
+pub type Pit { pub readonly name: Text, pub readonly position: Position, pub readonly date: Date, pub readonly layers: List<Layer>, pub readonly density: Density }
+pub type Season { pub readonly rows: List<Row>, pub readonly total: Total }
+pub type Source = pit(PitUsed) | default
+pub type Thickness = Millimetres where it >= 1
+pub type Total = complete(i128) | partial(i128)
 END
