@@ -36,7 +36,7 @@ season total: 365 mm (PARTIAL: refused stakes are left out)
 |-|-|
 | `rows` | One for each stake, in order. A row has its `stake`, and a `value` that's none if the stake was refused |
 | `rows[i].value` | `water_mm`, the `density` that was used, and its `source`: `:pit(used)`, with the pit's index, name and date, or `:default` |
-| `total` | The sum of the values: `:complete(mm)`, or `:partial(mm)` if any stake was refused |
+| `total` | The sum of the values: `:complete(mm)`, or `:partial(mm)` if any stake was refused. It counts defaults, and isn't marked for them |
 | `refused()` | The stakes that got no value |
 | `report()` | The table as text, as above |
 
@@ -60,6 +60,10 @@ limits
 
 Don't rely on a `uses` list as a ban. It has to name the function only if the call is in the same module, so `fn main() uses Console` can still get a default through another.
 
+## Limits of the report
+- A stake name in a right-to-left script, such as Hebrew or Arabic, makes a viewer that reorders text show that line's numbers in reverse, under the wrong headings. Use `rows` for such a survey.
+- Every line is padded to the longest stake name, so one name of 100 KB among 5,000 stakes makes a report of 500 MB. Limit the length of names that come from a file you don't trust.
+
 ## What's proved
 For every survey:
 - Each stake gets one row, in order. Its pit and its water equivalent follow the four rules above.
@@ -81,7 +85,7 @@ The compiler also checks that an importer can reach the water formula, or the fu
 The ranges of depths, thicknesses and densities are checked where your code makes those values, unless the compiler can prove that they fit.
 
 ## What's only tested
-- The report's finished text: that its columns line up, and that no name can add a line or displace a mark. Generated surveys are compared with a plain version, line by line.
+- The report's finished text: that no name can add a line or displace a mark. Generated surveys are compared with a plain version, word by word. That the columns line up is tested on a few surveys with ASCII names.
 - That the ranges of depths, thicknesses and densities are the ones given above.
 - That a program doesn't build if its limits ban the default and it asks for one, in main's module, in another, or through a package.
 - That the package offers no function but those on this page, and no field or parameter that you can leave out, so nothing else could guess a density, a depth or a limit.
