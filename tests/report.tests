@@ -1,0 +1,127 @@
+// Checks the report as a reader sees it, in a viewer that reorders right-to-left text.
+import snowpack { Layer, Limits, Pit, Position, Season, Stake }
+import time { Date }
+
+// The bidirectional classes of UAX #9 that these tests use: L, R, AL, EN, AN, ES and the neutrals.
+type Class = left | right | arabic | digit | arabic_digit | hyphen | neutral
+
+table class_of(c: Char) -> Class {
+  'a'..='z' or 'A'..='Z' or 'é' or 'ü' or '雪' or '\u{200e}' => :left
+  '\u{5d0}'..='\u{5ea}' or '\u{1e900}' or '\u{200f}' => :right
+  '\u{61f}'..='\u{64a}' => :arabic
+  '0'..='9' or '³'      => :digit
+  '\u{660}'..='\u{669}' => :arabic_digit
+  '-'                   => :hyphen
+  else                  => :neutral
+}
+
+fn is_strong(class: Class) -> Bool { class is :left | :right | :arabic }
+
+// Each character's embedding level, by rules W2 to W7, N1, N2, I1 and I2 of UAX #9. It doesn't pair
+// brackets.
+fn levels_of(chars: [Char], base: Class) -> List<Int> {
+  classes = chars.map(class_of)
+  resolved = List.filled_by(classes.size, at => {
+    letter = classes[..at].last_where(is_strong) else base
+    is_between_digits = at > 0 and classes[at - 1] == :digit and classes.get(at + 1) == :digit
+    match classes[at] {
+      :digit if letter == :arabic => Class.arabic_digit
+      :hyphen if letter == :arabic or not is_between_digits => Class.neutral
+      :digit | :hyphen => if letter == :left { Class.left } else { Class.digit }
+      else => classes[at]
+    }
+  })
+
+  List.filled_by(resolved.size, at => {
+    before = resolved[..=at].last_where(class => class != :neutral) else base
+    after = resolved[at..].first_where(class => class != :neutral) else base
+    is_left = if base == :left {
+      before == :left or after == :left
+    } else {
+      before == :left and after == :left
+    }
+
+    if resolved[at] is :digit | :arabic_digit {
+      2
+    } else if not is_left {
+      1
+    } else if base == :left {
+      0
+    } else {
+      2
+    }
+  })
+}
+
+// How a viewer finds a line's direction.
+type Viewer = left_to_right | guessing
+
+// What the viewer shows of a line, from left to right.
+fn displayed(line: Str, viewer: Viewer) -> Text {
+  chars = line.char_list()
+  first = chars.map(class_of).first_where(is_strong) else Class.left
+  levels = levels_of(chars, if viewer == :guessing and first != :left { :right } else { :left })
+  var order = List.filled_by(chars.size, at => at)
+  for level in [2, 1] {
+    var start = 0
+    for end in 0..=order.size {
+      if end < order.size and levels[order[end]] >= level { continue }
+      order[start..end].reverse()
+      start = end + 1
+    }
+  }
+
+  var shown = ""
+  for at in order {
+    if chars[at] is not '\u{200e}' | '\u{200f}' { shown.push_char(chars[at]) }
+  }
+
+  shown
+}
+
+fn reversed(word: Str) -> Text { word.char_list().reversed().map(c => "{c}").join("") }
+
+const hermon = "חרמון"
+const cedar = "أرز"
+
+test "the viewer reorders a line as Unicode says" {
+  hebrew = "{hermon} 2027-01-05 12 3 pit"
+  expect displayed(hebrew, :left_to_right) == "3 12 2027-01-05 {reversed(hermon)} pit"
+  expect displayed(hebrew, :guessing) == "pit 3 12 2027-01-05 {reversed(hermon)}"
+  expect displayed("{cedar} 2027-01-05", :left_to_right) == "05-01-2027 {reversed(cedar)}"
+}
+
+// README.md's example, with other names.
+fn example(first: Str, second: Str, pit_name: Str) -> Season {
+  date = Date { year: 2027, month: 1, day: 5 }
+  pit = Pit(pit_name, Position { east_m: 0, north_m: 0 }, date, [
+    Layer { thickness_mm: 300, density: 180 },
+    Layer { thickness_mm: 900, density: 340 },
+  ])
+
+  stakes = [
+    Stake { name: first, position: Position { east_m: 30, north_m: 40 }, date, depth_mm: 1215 },
+    Stake { name: second, position: Position { east_m: 900, north_m: 0 }, date, depth_mm: 980 },
+  ]
+
+  snowpack.convert(stakes, [pit], Limits { max_distance_m: 250, max_days: 3 })
+}
+
+test "Hebrew and Arabic names leave the numbers under their headings" {
+  viewer = each(Viewer.all)
+  expect example(hermon, cedar, "meadow").report().lines().map(line => displayed(line, viewer)) == [
+    "stake  date        depth mm  kg/m³  water mm  source",
+    "{reversed(hermon)}  2027-01-05      1215    300       365  pit meadow of 2027-01-05",
+    "{reversed(cedar)}    2027-01-05       980      -         -  REFUSED: no qualifying pit",
+    "season total: 365 mm (PARTIAL: refused stakes are left out)",
+  ]
+}
+
+test "a name that reads from left to right gets no invisible mark" {
+  expect example("Mühle", "A2", "meadow").report() == """
+    stake  date        depth mm  kg/m³  water mm  source
+    Mühle  2027-01-05      1215    300       365  pit meadow of 2027-01-05
+    A2     2027-01-05       980      -         -  REFUSED: no qualifying pit
+    season total: 365 mm (PARTIAL: refused stakes are left out)
+    """
+}
