@@ -1,6 +1,7 @@
 // Checks the report as a reader sees it, in a viewer that reorders right-to-left text.
 import snowpack { Layer, Limits, Pit, Position, Season, Stake }
 import time { Date }
+import unicode
 
 // The bidirectional classes of UAX #9 that these tests use: L, R, AL, EN, AN, ES and the neutrals.
 type Class = left | right | arabic | digit | arabic_digit | hyphen | neutral
@@ -124,4 +125,69 @@ test "a name that reads from left to right gets no invisible mark" {
     A2     2027-01-05       980      -         -  REFUSED: no qualifying pit
     season total: 365 mm (PARTIAL: refused stakes are left out)
     """
+}
+
+// One of each kind of thing that could reorder a line or change its width.
+table Piece            | text: Str    | is_right_to_left: Bool {
+  latin                | "a"          | false
+  wide                 | "雪"         | false
+  digit                | "7"          | false
+  space                | " "          | false
+  gap                  | "  "         | false
+  hyphen               | "-"          | false
+  sign                 | "!"          | false
+  date                 | "2027-01-05" | false
+  byte_order_mark      | "\u{feff}"   | false
+  left_mark            | "\u{200e}"   | false
+  right_mark           | "\u{200f}"   | false
+  arabic_mark          | "\u{61c}"    | false
+  override             | "\u{202e}"   | false
+  isolate              | "\u{2067}"   | false
+  newline              | "\n"         | false
+  alef                 | "\u{5d0}"    | true
+  bet                  | "\u{5d1}"    | true
+  arabic               | "\u{632}"    | true
+  arabic_question_mark | "\u{61f}"    | true
+  arabic_digit         | "\u{663}"    | true
+  adlam                | "\u{1e900}"  | true
+}
+
+type Name = List<Piece> where it.size <= 6
+
+fn text_of(name: Name) -> Text { name.map(piece => piece.text).join("") }
+
+// How a name looks on a left-to-right line of its own, by NOTES.md's rule on control characters.
+fn displayed_alone(name: Name) -> Text {
+  pieces = name.map(piece => match piece {
+    :left_mark | :right_mark | :arabic_mark => ""
+    :override | :isolate | :newline => "\u{fffd}"
+    else => piece.text
+  })
+
+  displayed(pieces.join(""), :left_to_right)
+}
+
+test "whatever the names, each cell is shown under its heading" (
+  first: Name,
+  second: Name,
+  pit: Name,
+  viewer: Viewer,
+) {
+  names: List<Text> = ["stake", displayed_alone(first), displayed_alone(second)]
+  width = names.map(name => unicode.display_width(name)).max() else panic("there are three")
+  padded = names.map(name => unicode.pad_end(name, width))
+  lines = example(text_of(first), text_of(second), text_of(pit)).report().lines()
+  expect lines.map(line => displayed(line, viewer)) == [
+    "{padded[0]}  date        depth mm  kg/m³  water mm  source",
+    "{padded[1]}  2027-01-05      1215    300       365  pit {displayed_alone(pit)} of 2027-01-05",
+    "{padded[2]}  2027-01-05       980      -         -  REFUSED: no qualifying pit",
+    "season total: 365 mm (PARTIAL: refused stakes are left out)",
+  ]
+
+  // Only a line with a right-to-left name may have a direction mark.
+  for index, pieces in [[], first + pit, second, List<Piece>()] {
+    if lines[index].char_list().any(c => c.is_unsafe_to_print()) {
+      expect pieces.any(piece => piece.is_right_to_left)
+    }
+  }
 }
