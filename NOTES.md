@@ -26,3 +26,4 @@ None.
 - A stake on bare ground (depth 0) needs a qualifying pit or the default, like any other.
 - Names are only labels. They may be empty or repeated, and nothing is merged by name.
 - The report shows a control character in a name, such as a newline, as U+FFFD, so that it can't break the table. It does the same with a direction override, and leaves out a name's own invisible direction marks. The rows keep the name as it was given.
+- A stake's name counts as right-to-left if the report shows a character of it from one of Unicode's blocks for such scripts, even a digit or a sign. A pit's name needs no direction marks, and gets none.

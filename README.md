@@ -47,6 +47,7 @@ Positions are whole metres on one flat grid, such as a UTM zone, and not degrees
 - Of those, the nearest is used, then the closest in date, then the first in the list.
 - A pit's density is the mean of its layers, weighted by thickness and rounded half up to a whole kg/m³.
 - Water equivalent is depth × density / 1000, rounded half up to a whole millimetre.
+- In the report, a stake's name in a right-to-left script, such as Hebrew or Arabic, has an invisible left-to-right mark (U+200E) on each side, so that the line's cells stay under their headings. No other line has one.
 
 ## A default density
 If your pits are sparse, call `snowpack.convert_with_default_density(stakes, pits, limits, 300)` in place of `convert`. Each stake with no qualifying pit then gets 300 kg/m³ and the source `:default`, which the report shows as `DEFAULT`. demo/main.stet makes both calls.
@@ -61,7 +62,6 @@ limits
 Don't rely on a `uses` list as a ban. It has to name the function only if the call is in the same module, so `fn main() uses Console` can still get a default through another.
 
 ## Limits of the report
-- A stake name in a right-to-left script, such as Hebrew or Arabic, makes a viewer that reorders text show that line's numbers in reverse, under the wrong headings. Use `rows` for such a survey.
 - Every line is padded to the longest stake name, so one name of 100 KB among 5,000 stakes makes a report of 500 MB. Limit the length of names that come from a file you don't trust.
 
 ## What's proved
@@ -77,7 +77,7 @@ For every survey:
 The compiler also checks that an importer can reach the water formula, or the function that makes a season, only through `convert` and `convert_with_default_density`.
 
 ## Where the proofs stop
-- The report is proved up to the cells that it gives the standard library's `unicode.format_table`, and to print all that comes back. The layout itself is only tested.
+- The report is proved up to the cells that it gives the standard library's `unicode.format_table`, and to print all that comes back, with nothing added but direction marks. The layout itself, and where those marks go, are only tested.
 - The proofs rely on the standard library to count days, and to write dates and numbers.
 - They take your survey as true. A pit that you invent counts like one that was dug, and no ban sees it.
 
@@ -85,7 +85,8 @@ The compiler also checks that an importer can reach the water formula, or the fu
 The ranges of depths, thicknesses and densities are checked where your code makes those values, unless the compiler can prove that they fit.
 
 ## What's only tested
-- The report's finished text: that no name can add a line or displace a mark. Generated surveys are compared with a plain version, word by word. That the columns line up is tested on a few surveys with ASCII names.
+- The report's finished text: that no name can add a line or displace a mark. Generated surveys are compared with a plain version, word by word.
+- That each cell is shown under its heading, whether a viewer takes the line as left-to-right or guesses. Generated names go through a small model of a viewer, with widths as a terminal counts them. Where FriBidi is installed, it checks the order for each character of Unicode's first two planes.
 - That the ranges of depths, thicknesses and densities are the ones given above.
 - That a program doesn't build if its limits ban the default and it asks for one, in main's module, in another, or through a package.
 - That the package offers no function but those on this page, and no field or parameter that you can leave out, so nothing else could guess a density, a depth or a limit.

@@ -16,17 +16,22 @@ Total is Shown {
 
 // Returns a heading, a line for each stake and then the total, with no newline at the end.
 pub fn Season.report(self) -> Text {
-  // The text is the whole table, as the library laid it out, and then the total.
+  // The text is the whole table, as the library laid it out but for direction marks, and then the
+  // total.
   claim any unicode.format_table(cells, _) returned laid_out {
-    is_table_of(cells, @rows) and result == "{laid_out}season total: {@total}"
+    is_table_of(cells, @rows) and any with_direction_marks(_, _) returned marked {
+      without_marks(marked) == without_marks(laid_out)
+        and result == "{marked}season total: {@total}"
+    }
   }
 
   var lines = List<List<Text>>()
   lines.push(["stake", "date", "depth mm", "kg/m³", "water mm", "source"])
   for row in @rows { lines.push(cells_of(row)) }
 
+  prove is_table_of(lines, @rows)
   columns = unicode.format_table(lines, [:left, :left, :right, :right, :right, :left])
-  "{columns}season total: {@total}"
+  "{with_direction_marks(columns, lines)}season total: {@total}"
 }
 
 fn cells_of(row: Row) -> List<Text> {
