@@ -191,3 +191,13 @@ test "whatever the names, each cell is shown under its heading" (
     }
   }
 }
+
+test "a name of 60 code points is shown whole, and a longer one is cut" {
+  (count, shown) = each((60, "é".repeat(60)), (61, "é".repeat(59) + "…"))
+  name = "é".repeat(count)
+  season = example(name, "A2", name)
+  expect season.report().lines()[1]
+    == "{shown}  2027-01-05      1215    300       365  pit {shown} of 2027-01-05"
+  expect season.rows[0].stake.name == name
+  expect season.rows[0].value?.source is some(:pit(used)) and used.name == name
+}
