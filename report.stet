@@ -42,6 +42,10 @@ fn cells_of(row: Row) -> List<Text> {
   claim result[5].starts_with("DEFAULT") == (row.value?.source is some(:default))
   claim result[5].starts_with("REFUSED") == (row.value is none)
 
+  // No name can swell the report. The longest cell is a pit's 60 code points and the 18 around them.
+  claim result[0].char_count() <= 60
+  claim result[5].char_count() <= 78
+
   stake = row.stake
   cells: List<Text> = [stake.name, "{stake.date}", "{stake.depth_mm}"]
   value = row.value else return cells + ["-", "-", "REFUSED: no qualifying pit"]

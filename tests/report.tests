@@ -201,3 +201,18 @@ test "a name of 60 code points is shown whole, and a longer one is cut" {
   expect season.rows[0].stake.name == name
   expect season.rows[0].value?.source is some(:pit(used)) and used.name == name
 }
+
+test "however long the names, they add little to any line" (
+  first: Text,
+  second: Text,
+  pit: Text,
+  times: u8,
+) {
+  // That's two names, two direction marks, and padding to the width of 60 wide characters.
+  most_added = 2 * 60 + 2 + 120
+  unnamed = example("", "", "").report()
+  named = example(first.repeat(times), second.repeat(times), pit.repeat(times)).report()
+  for index, line in named.lines() {
+    expect line.char_count() <= unnamed.lines()[index].char_count() + most_added
+  }
+}
