@@ -27,3 +27,4 @@ None.
 - Names are only labels. They may be empty or repeated, and nothing is merged by name.
 - The report shows a control character in a name, such as a newline, as U+FFFD, so that it can't break the table. It does the same with a direction override, and leaves out a name's own invisible direction marks. The rows keep the name as it was given.
 - A stake's name counts as right-to-left if the report shows a character of it from one of Unicode's blocks for such scripts, even a digit or a sign. A pit's name needs no direction marks, and gets none.
+- A name's 60 code points are counted as it was given, with any marks that the report leaves out. The cut may part a letter from its accent.

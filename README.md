@@ -47,6 +47,7 @@ Positions are whole metres on one flat grid, such as a UTM zone, and not degrees
 - Of those, the nearest is used, then the closest in date, then the first in the list.
 - A pit's density is the mean of its layers, weighted by thickness and rounded half up to a whole kg/m³.
 - Water equivalent is depth × density / 1000, rounded half up to a whole millimetre.
+- The report shows a stake's or a pit's name whole if it has 60 code points or fewer, and otherwise its first 59 and "…". The rows keep every name as it was given.
 - In the report, a stake's name in a right-to-left script, such as Hebrew or Arabic, has an invisible left-to-right mark (U+200E) on each side, so that the line's cells stay under their headings. No other line has one.
 
 ## A default density
@@ -61,9 +62,6 @@ limits
 
 Don't rely on a `uses` list as a ban. It has to name the function only if the call is in the same module, so `fn main() uses Console` can still get a default through another.
 
-## Limits of the report
-- Every line is padded to the longest stake name, so one name of 100 KB among 5,000 stakes makes a report of 500 MB. Limit the length of names that come from a file you don't trust.
-
 ## What's proved
 For every survey:
 - Each stake gets one row, in order. Its pit and its water equivalent follow the four rules above.
@@ -71,7 +69,7 @@ For every survey:
 - With a default, every stake gets a value. Exactly those with no qualifying pit are flagged, and they get the density that you gave.
 - The total is the sum of the stake values, and is partial exactly when a stake was refused.
 - The water is never deeper than the snow, and deeper or denser snow never holds less.
-- The report's table has a line for each stake, in order, with its name, date, depth, density, water and source. The source is `DEFAULT` exactly where the default was used, and `REFUSED` exactly where the stake was refused. The total follows, marked `PARTIAL` exactly when it's partial.
+- The report's table has a line for each stake, in order, with its name, date, depth, density, water and source, and long names are cut as above. The source is `DEFAULT` exactly where the default was used, and `REFUSED` exactly where the stake was refused. The total follows, marked `PARTIAL` exactly when it's partial.
 - The package's calls end, and don't overflow or panic, given enough memory.
 
 The compiler also checks that an importer can reach the water formula, or the function that makes a season, only through `convert` and `convert_with_default_density`.
@@ -90,4 +88,5 @@ The ranges of depths, thicknesses and densities are checked where your code make
 - That the ranges of depths, thicknesses and densities are the ones given above.
 - That a program doesn't build if its limits ban the default and it asks for one, in main's module, in another, or through a package.
 - That the package offers no function but those on this page, and no field or parameter that you can leave out, so nothing else could guess a density, a depth or a limit.
+- That 5,000 stakes make a report of under 2 MB, though one of them and their pit have names of 100,000 letters.
 - That a survey of 200,000 stakes and 200 pits is converted. Every stake is compared with every pit, so the time grows with their product.

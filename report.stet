@@ -42,19 +42,35 @@ fn cells_of(row: Row) -> List<Text> {
   claim result[5].starts_with("DEFAULT") == (row.value?.source is some(:default))
   claim result[5].starts_with("REFUSED") == (row.value is none)
 
-  // No name can swell the report. The longest cell is a pit's 60 code points and the 18 around them.
+  // No name can swell the report. The longest cell is a pit's 60 code points and the 18 around
+  // them.
   claim result[0].char_count() <= 60
   claim result[5].char_count() <= 78
 
   stake = row.stake
-  cells: List<Text> = [stake.name, "{stake.date}", "{stake.depth_mm}"]
+  cells: List<Text> = [shortened(stake.name), "{stake.date}", "{stake.depth_mm}"]
   value = row.value else return cells + ["-", "-", "REFUSED: no qualifying pit"]
   source: Text = match value.source {
-    :pit(used) => "pit {used.name} of {used.date}"
+    :pit(used) => "pit {shortened(used.name)} of {used.date}"
     :default => "DEFAULT"
   }
 
   cells + ["{value.density}", "{value.water_mm}", source]
+}
+
+const max_name_chars = 60
+
+fn shortened(name: Str) -> Text {
+  claim if name.char_count() <= 60 { result == name }
+  claim if name.char_count() > 60 {
+    result.char_count() == 60
+      and result.ends_with("…")
+      and name.starts_with(result[..result.size - "…".size])
+  }
+
+  // Only the start is read, since a pit's name is shortened again for each of its stakes.
+  if name.first_chars(max_name_chars).size == name.size { return name }
+  "{name.first_chars(max_name_chars - 1)}…"
 }
 
 // Whether `lines` is the heading, and then a line for each row, in order.
@@ -67,12 +83,12 @@ spec fn is_table_of(lines: [List<Text>], rows: [Row]) -> Bool {
 // Whether each cell says what its heading promises about the row.
 spec fn shows(cells: [Text], row: Row) -> Bool {
   cells.size == 6
-    and cells[0] == row.stake.name
+    and cells[0] == shortened(row.stake.name)
     and cells[1] == "{row.stake.date}"
     and cells[2] == "{row.stake.depth_mm}"
     and if row.value is some(value) {
       cells[3] == "{value.density}" and cells[4] == "{value.water_mm}" and match value.source {
-        :pit(used) => cells[5] == "pit {used.name} of {used.date}"
+        :pit(used) => cells[5] == "pit {shortened(used.name)} of {used.date}"
         :default => cells[5] == "DEFAULT"
       }
     } else {
