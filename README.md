@@ -36,7 +36,7 @@ season total: 365 mm (PARTIAL: refused stakes are left out)
 |-|-|
 | `rows` | One for each stake, in order. A row has its `stake`, and a `value` that's none if the stake was refused |
 | `rows[i].value` | `water_mm`, the `density` that was used, and its `source`: `:pit(used)`, with the pit's index, name and date, or `:default` |
-| `total` | The sum of the values: `:complete(mm)`, or `:partial(mm)` if any stake was refused. It counts defaults, and isn't marked for them |
+| `total` | The sum of the values: `:complete(mm)` if every stake had a pit, `:partial(mm)` if any was refused, or `:with_default(mm, default_mm)` if any got the default |
 | `refused()` | The stakes that got no value |
 | `report()` | The table as text, as above |
 
@@ -53,6 +53,12 @@ Positions are whole metres on one flat grid, such as a UTM zone, and not degrees
 ## A default density
 If your pits are sparse, call `snowpack.convert_with_default_density(stakes, pits, limits, 300)` in place of `convert`. Each stake with no qualifying pit then gets 300 kg/m³ and the source `:default`, which the report shows as `DEFAULT`. demo/main.stet makes both calls.
 
+If any stake gets the default, even for 0 mm of water, the total is `:with_default(mm, default_mm)`. `mm` is the whole sum, and `default_mm` is the part of it from those stakes. The report then ends like this:
+
+```text
+season total: 659 mm (DEFAULT: 294 mm of it rests on the default density)
+```
+
 That function is the only way to get a default, and it's marked as an opt-out. To ban it, put this in your program's package.stet, or add the second line to the `limits` block that's there. `nobody may use other opt-outs` bans it too. Either line covers all of your modules and the packages that they use.
 
 ```text
@@ -67,9 +73,9 @@ For every survey:
 - Each stake gets one row, in order. Its pit and its water equivalent follow the four rules above.
 - `convert` never uses a default. It refuses exactly the stakes that have no qualifying pit, and `refused()` lists those, in order.
 - With a default, every stake gets a value. Exactly those with no qualifying pit are flagged, and they get the density that you gave.
-- The total is the sum of the stake values, and is partial exactly when a stake was refused.
+- The total is the sum of the stake values. It's complete exactly when every stake got its density from a pit, and partial exactly when a stake was refused. Otherwise it's `:with_default`, and also gives the sum of the default rows.
 - The water is never deeper than the snow, and deeper or denser snow never holds less.
-- The report's table has a line for each stake, in order, with its name, date, depth, density, water and source, and long names are cut as above. The source is `DEFAULT` exactly where the default was used, and `REFUSED` exactly where the stake was refused. The total follows, marked `PARTIAL` exactly when it's partial.
+- The report's table has a line for each stake, in order, with its name, date, depth, density, water and source, and long names are cut as above. The source is `DEFAULT` exactly where the default was used, and `REFUSED` exactly where the stake was refused. The total follows, marked `PARTIAL` exactly when it's partial, and `DEFAULT`, with that sum, exactly when it includes a default.
 - The package's calls end, and don't overflow or panic, given enough memory.
 
 The compiler also checks that an importer can reach the water formula, or the function that makes a season, only through `convert` and `convert_with_default_density`.

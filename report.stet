@@ -6,10 +6,15 @@ Total is Shown {
   fn text(self) -> Text {
     claim if self is :complete(mm) { result == "{mm} mm" }
     claim if self is :partial(mm) { result == "{mm} mm (PARTIAL: refused stakes are left out)" }
+    claim if self is :with_default(mm, default_mm) {
+      result == "{mm} mm (DEFAULT: {default_mm} mm of it rests on the default density)"
+    }
 
     match self {
       :complete(mm) => "{mm} mm"
       :partial(mm) => "{mm} mm (PARTIAL: refused stakes are left out)"
+      :with_default(mm, default_mm) =>
+        "{mm} mm (DEFAULT: {default_mm} mm of it rests on the default density)"
     }
   }
 }

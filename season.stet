@@ -13,30 +13,63 @@ pub data Value { water_mm: Millimetres, density: Density, source: Source }
 // A stake that was refused has no value.
 pub data Row { stake: Stake, value: Value? }
 
-// The sum of the stake values, in millimetres. It's partial if any stake was refused. These are
-// cases, so that a caller can't take a partial sum for the whole season by overlooking a flag.
-pub type Total = complete(i128) | partial(i128)
+// The sum of the stake values, in millimetres. It's partial if any stake was refused. If any row
+// rests on the default, it also gives the sum of just those rows. These are cases, so that a caller
+// can't take a partial or a guessed sum for a measured season by overlooking a flag.
+pub type Total = complete(i128) | partial(i128) | with_default(mm: i128, default_mm: i128)
 
 pub type Season { pub readonly rows: List<Row>, pub readonly total: Total }
   claim match @total {
-    :complete(mm) => mm == water_in(@rows) and every row in @rows { row.value is not none }
-    :partial(mm) => mm == water_in(@rows) and any row in @rows { row.value is none }
+    :complete(mm) => mm == water_in(@rows) and not has_refusal(@rows) and not has_default(@rows)
+    :partial(mm) => mm == water_in(@rows) and has_refusal(@rows) and not has_default(@rows)
+    :with_default(mm, default_mm) => mm == water_in(@rows)
+      and default_mm == default_water_in(@rows)
+      and has_default(@rows)
+      and not has_refusal(@rows)
   }
 
 pub spec fn water_in(rows: [Row]) -> Int {
   rows.sum(row => if row.value is some(value) { value.water_mm } else { 0 })
 }
 
+pub spec fn default_water_in(rows: [Row]) -> Int {
+  rows.sum(row => if row.value is some(value) and value.source is :default {
+    value.water_mm
+  } else {
+    0
+  })
+}
+
+pub spec fn has_refusal(rows: [Row]) -> Bool {
+  any row in rows { row.value is none }
+}
+
+pub spec fn has_default(rows: [Row]) -> Bool {
+  any row in rows { row.value?.source is some(:default) }
+}
+
 fn Season.new(take rows: List<Row>) -> Season {
+  // No kind of total could say both.
+  proved require not (has_refusal(rows) and has_default(rows))
+
   claim result.rows == old rows
 
-  var total_mm: i128 = 0
+  var total_mm: i128 = 0, default_mm: i128 = 0
   for row in rows {
-    if row.value is some(value) { total_mm += value.water_mm }
+    value = row.value else continue
+    total_mm += value.water_mm
+    if value.source is :default { default_mm += value.water_mm }
   }
 
-  is_complete = rows.all(row => row.value is not none)
-  Season { rows, total: if is_complete { :complete(total_mm) } else { :partial(total_mm) } }
+  total: Total = if rows.any(row => row.value?.source is some(:default)) {
+    :with_default(total_mm, default_mm)
+  } else if rows.any(row => row.value is none) {
+    :partial(total_mm)
+  } else {
+    :complete(total_mm)
+  }
+
+  Season { rows, total }
 }
 
 // The stakes that got no value, in their order.

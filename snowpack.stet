@@ -38,7 +38,8 @@ pub fn convert(stakes: [Stake], pits: [Pit], limits: Limits) -> Season {
 }
 
 // Like convert, but a stake with no qualifying pit gets `default_density`, and its value is flagged
-// with the source `:default`. This is the only way to get a default, so a program can ban it.
+// with the source `:default`, as is the total with `:with_default`. This is the only way to get a
+// default, so a program can ban it.
 pub restricted fn convert_with_default_density(
   stakes: [Stake],
   pits: [Pit],
@@ -56,6 +57,10 @@ pub restricted fn convert_with_default_density(
   claim every row in result.rows {
     row.value is some(value) and (value.source is :default) == has_no_pit(row.stake, pits, limits)
   }
+
+  // Someone who's given only a complete total can trust that pits stand behind all of it.
+  claim (result.total is :complete(_))
+    == every stake in stakes { not has_no_pit(stake, pits, limits) }
 
   Season.new(stakes.map(stake => row_for(stake, pits, limits, default_density)))
 }

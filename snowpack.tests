@@ -156,13 +156,45 @@ test "the default fills in only where no pit qualifies, and is flagged there" {
   season = convert_with_default_density(stakes, pits, limits, 250)
   expect season.rows[0] == convert(stakes, pits, limits).rows[0]
   expect season.rows[1].value == Value { water_mm: 251, density: 250, source: :default }
-  expect season.total == :complete(551) and season.refused().is_empty()
+  expect season.total == :with_default(551, 251) and season.refused().is_empty()
 }
 
 test "a pit that happens to have the default's density isn't flagged" {
   pits = [pit_at(at(0, 0), january(10), 250)]
   season = convert_with_default_density([stake_at(at(0, 0), january(10))], pits, limits, 250)
   expect season.rows[0].value?.source is some(:pit(_))
+}
+
+// README.md's survey, with a default density and with any of its stakes and pits.
+const a1 = stake_at(at(30, 40), january(5), 1215)
+const a2 = stake_at(at(900, 0), january(5), 980)
+
+fn meadow() -> Pit {
+  Pit("meadow", at(0, 0), january(5), [layer(300, 180), layer(900, 340)])
+}
+
+fn with_default(stakes: [Stake], pits: [Pit], density: Density) -> Season {
+  convert_with_default_density(stakes, pits, Limits { max_distance_m: 250, max_days: 3 }, density)
+}
+
+test "the total says how much of it rests on the default" {
+  season = with_default([a1, a2], [meadow()], 250)
+  expect water_of(season) == [365, 245] and season.total == :with_default(610, 245)
+  expect season.report()
+    .ends_with("\nseason total: 610 mm (DEFAULT: 245 mm of it rests on the default density)")
+  expect with_default([a1, a2], [], 300).total == :with_default(659, 659)
+}
+
+test "a default that no stake needs leaves the total complete" {
+  season = with_default([a1], [meadow()], 250)
+  expect season.total == :complete(365) and season.report().ends_with("\nseason total: 365 mm")
+  expect with_default([], [], 250).total == :complete(0)
+}
+
+test "a default that's worth 0 mm still marks the total" {
+  season = with_default([a1, Stake { ..a2, depth_mm: 1 }], [meadow()], 250)
+  expect season.report()
+    .ends_with("\nseason total: 365 mm (DEFAULT: 0 mm of it rests on the default density)")
 }
 
 test "the report shows which stakes were refused, and which got the default" {
@@ -178,7 +210,7 @@ test "the report shows which stakes were refused, and which got the default" {
     stake  date        depth mm  kg/m³  water mm  source
     S      2027-01-10      1200    350       420  pit P of 2027-01-09
     S      2027-01-20        80    250        20  DEFAULT
-    season total: 440 mm
+    season total: 440 mm (DEFAULT: 20 mm of it rests on the default density)
     """
 }
 
@@ -201,7 +233,7 @@ test "bare ground keeps its line in the report, and its mark" {
     stake  date        depth mm  kg/m³  water mm  source
     S      2027-01-10         0    350         0  pit P of 2027-01-09
     S      2027-01-20         0    250         0  DEFAULT
-    season total: 0 mm
+    season total: 0 mm (DEFAULT: 0 mm of it rests on the default density)
     """
 }
 

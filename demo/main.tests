@@ -15,7 +15,7 @@ test "the far stake is refused, and then gets the default" {
     A1     2027-01-05      1215    300       365  pit meadow of 2027-01-04
     A2     2027-01-05       640    385       246  pit ridge of 2027-01-05
     A3     2027-01-05       980    300       294  DEFAULT
-    season total: 905 mm
+    season total: 905 mm (DEFAULT: 294 mm of it rests on the default density)
 
     """
 }

@@ -73,7 +73,7 @@ ban() {
 for place in main module package; do
   new_program $place "$lenient"
   stet build
-  test "$(tmp/main)" = "294 mm"
+  test "$(tmp/main)" = "294 mm (DEFAULT: 294 mm of it rests on the default density)"
 
   for banned in survey/snowpack.convert_with_default_density "other opt-outs"; do
     new_program $place "$strict"

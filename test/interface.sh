@@ -43,5 +43,5 @@ pub type Pit { pub readonly name: Text, pub readonly position: Position, pub rea
 pub type Season { pub readonly rows: List<Row>, pub readonly total: Total }
 pub type Source = pit(PitUsed) | default
 pub type Thickness = Millimetres where it >= 1
-pub type Total = complete(i128) | partial(i128)
+pub type Total = complete(i128) | partial(i128) | with_default(mm: i128, default_mm: i128)
 END

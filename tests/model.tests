@@ -44,6 +44,11 @@ fn model(reading: Reading, digs: [Dig], reach: Reach, default: Density?) -> Answ
   (best.2, density, rounded(density * reading.depth, 1000))
 }
 
+// The water of each answer that has no pit.
+fn guesses_in(answers: [Answer?]) -> List<Int> {
+  answers.filter_map(answer => answer).filter(answer => answer.0 is none).map(answer => answer.2)
+}
+
 fn position_of(spot: Spot) -> Position {
   Position { east_m: i32(spot.east - 2), north_m: i32(spot.north - 2) }
 }
@@ -104,7 +109,15 @@ test "a season agrees with the plain version" (
   expect season.refused() == refused.map(stake_of)
 
   total = i128(expected.filter_map(answer => answer).sum(answer => answer.2))
-  expect season.total == if refused.is_empty() { :complete(total) } else { :partial(total) }
+  guesses = guesses_in(expected)
+  expect season.total
+    == if not guesses.is_empty() {
+      :with_default(total, i128(guesses.sum()))
+    } else if refused.is_empty() {
+      :complete(total)
+    } else {
+      :partial(total)
+    }
 }
 
 // What the report should say about a reading, with one space between columns.
@@ -131,6 +144,11 @@ test "the report's text agrees with the plain version" (
     } else {
       note = " (PARTIAL: refused stakes are left out)"
     }
+  }
+
+  guesses = guesses_in(readings.map(reading => model(reading, digs, reach, default)))
+  if not guesses.is_empty() {
+    note = " (DEFAULT: {guesses.sum()} mm of it rests on the default density)"
   }
 
   expected.push("season total: {total} mm{note}")
