@@ -44,7 +44,7 @@ Positions are whole metres on one flat grid, such as a UTM zone, and not degrees
 
 ## The rules
 - A pit qualifies if it's within `max_distance_m` in a straight line, and within `max_days` before or after the stake. Exactly at a limit counts.
-- Of those, the nearest is used, then the closest in date, then the first in the list.
+- Of those, the nearest is used, then the closest in date, then the one dug earlier. The order of the list decides only between pits that are equally near and have the same date.
 - A pit's density is the mean of its layers, weighted by thickness and rounded half up to a whole kg/m³.
 - Water equivalent is depth × density / 1000, rounded half up to a whole millimetre.
 - The report shows a stake's or a pit's name whole if it has 60 code points or fewer, and otherwise its first 59 and "…". The rows keep every name as it was given.
@@ -70,7 +70,7 @@ Don't rely on a `uses` list as a ban. It has to name the function only if the ca
 
 ## What's proved
 For every survey:
-- Each stake gets one row, in order. Its pit and its water equivalent follow the four rules above.
+- Each stake gets one row, in order. Its pit and its water equivalent follow the first four rules above.
 - `convert` never uses a default. It refuses exactly the stakes that have no qualifying pit, and `refused()` lists those, in order.
 - With a default, every stake gets a value. Exactly those with no qualifying pit are flagged, and they get the density that you gave.
 - The total is the sum of the stake values. It's complete exactly when every stake got its density from a pit, and partial exactly when a stake was refused. Otherwise it's `:with_default`, and also gives the sum of the default rows.

@@ -23,6 +23,7 @@ fn choose_pit(stake: Stake, pits: [Pit], limits: Limits) -> Size? {
       is_best_pit(found.index, stake, pits[..index], limits)
         and found.distance_squared == squared_distance(stake, pits[found.index])
         and found.days == days_apart(stake, pits[found.index])
+        and found.day_dug == pits[found.index].date.day_number()
     }
 
     east = i128(pit.position.east_m) - stake.position.east_m
@@ -32,17 +33,21 @@ fn choose_pit(stake: Stake, pits: [Pit], limits: Limits) -> Size? {
     days = days_between(stake.date, pit.date).abs()
     if days > limits.max_days { continue }
 
-    if best is some(found) and (found.distance_squared, found.days) <= (distance_squared, days) {
+    // The earlier pit wins a tie, since a later one may hold snow that hadn't yet fallen.
+    day_dug = pit.date.day_number()
+    if best is some(found)
+        and (found.distance_squared, found.days, found.day_dug)
+          <= (distance_squared, days, day_dug) {
       continue
     }
 
-    best = Candidate { index, distance_squared, days }
+    best = Candidate { index, distance_squared, days, day_dug }
   }
 
   best?.index
 }
 
-type Candidate { index: Size, distance_squared: i128, days: Int }
+type Candidate { index: Size, distance_squared: i128, days: Int, day_dug: Int }
 
 // The claims are written in terms of these definitions, which the code above doesn't share.
 
@@ -55,14 +60,25 @@ pub spec fn has_no_pit(stake: Stake, pits: [Pit], limits: Limits) -> Bool {
   every pit in pits { not qualifies(pit, stake, limits) }
 }
 
-// Of the pits that qualify, the best is the nearest, then the closest in date, then the first.
+// Of the pits that qualify, the best is the nearest, then the closest in date, then the one dug
+// earlier, then the first in the list.
 pub spec fn is_best_pit(chosen: Int, stake: Stake, pits: [Pit], limits: Limits) -> Bool {
   0 <= chosen < pits.size
     and qualifies(pits[chosen], stake, limits)
     and every index, other in pits {
       if qualifies(other, stake, limits) {
-        (squared_distance(stake, pits[chosen]), days_apart(stake, pits[chosen]), chosen)
-          <= (squared_distance(stake, other), days_apart(stake, other), index)
+        (
+          squared_distance(stake, pits[chosen]),
+          days_apart(stake, pits[chosen]),
+          pits[chosen].date.day_number(),
+          chosen,
+        )
+          <= (
+            squared_distance(stake, other),
+            days_apart(stake, other),
+            other.date.day_number(),
+            index,
+          )
       }
     }
 }

@@ -103,10 +103,11 @@ test "one pit has to meet both limits" {
   expect choice_among([near_but_old, fresh_but_far, pit_at(at(50, 0), january(13))]) == 2
 }
 
-test "the nearest pit wins, then the closest in date, then the first" {
+test "the nearest pit wins, then the closest in date, then the earlier, then the first" {
   expect choice_among([pit_at(at(20, 0), january(10)), pit_at(at(10, 0), january(13))]) == 1
   expect choice_among([pit_at(at(10, 0), january(8)), pit_at(at(0, 10), january(11))]) == 1
-  expect choice_among([pit_at(at(10, 0), january(11)), pit_at(at(0, 10), january(9))]) == 0
+  expect choice_among([pit_at(at(10, 0), january(11)), pit_at(at(0, 10), january(9))]) == 1
+  expect choice_among([pit_at(at(10, 0), january(11)), pit_at(at(0, 10), january(11))]) == 0
 }
 
 test "the ends of the grid and of the calendar don't overflow" {
@@ -175,6 +176,25 @@ fn meadow() -> Pit {
 
 fn with_default(stakes: [Stake], pits: [Pit], density: Density) -> Season {
   convert_with_default_density(stakes, pits, Limits { max_distance_m: 250, max_days: 3 }, density)
+}
+
+// The water of 1000 mm of snow at the origin on January 5.
+fn water_among(pits: [Pit]) -> Int? {
+  stakes = [stake_at(at(0, 0), january(5))]
+  convert(stakes, pits, Limits { max_distance_m: 250, max_days: 3 }).rows[0].value?.water_mm
+}
+
+test "the pit from the day before wins a tie with the day after, and only a tie" {
+  (position, day, water_mm) = each((at(0, 0), 4, 200), (at(0, 0), 3, 400), (at(1, 0), 4, 400))
+  before = pit_at(position, january(day), 200)
+  after = pit_at(at(0, 0), january(6), 400)
+  expect water_among([before, after]) == water_mm and water_among([after, before]) == water_mm
+}
+
+test "the list's order decides between pits that are equally near and have the same date" {
+  east = pit_at(at(100, 0), january(5), 200)
+  west = pit_at(at(-100, 0), january(5), 400)
+  expect water_among([east, west]) == 200 and water_among([west, east]) == 400
 }
 
 test "the total says how much of it rests on the default" {

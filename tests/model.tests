@@ -19,14 +19,15 @@ fn rounded(numerator: Int, denominator: Int) -> Int {
 }
 
 fn model(reading: Reading, digs: [Dig], reach: Reach, default: Density?) -> Answer? {
-  var candidates = List<(F64, Int, Int)>()
+  var candidates = List<(F64, Int, Bool, Int)>()
   for index, dig in digs {
     east = F64(dig.spot.east - reading.spot.east)
     north = F64(dig.spot.north - reading.spot.north)
     distance = (east * east + north * north).sqrt()
     days = (dig.spot.day - reading.spot.day).abs()
     if distance <= F64(reach.distance) and days <= reach.days {
-      candidates.push((distance, days, index))
+      is_after = dig.spot.day > reading.spot.day
+      candidates.push((distance, days, is_after, index))
     }
   }
 
@@ -36,12 +37,12 @@ fn model(reading: Reading, digs: [Dig], reach: Reach, default: Density?) -> Answ
   }
 
   // Each millimetre of the pit is listed, so that a plain mean is the weighted one.
-  dig = digs[best.2]
+  dig = digs[best.3]
   millimetres = (dig.below + [dig.top]).flat_map(
     slab => List.filled(Int(slab.thickness) + 1, Int(slab.density))
   )
   density = rounded(millimetres.sum(), millimetres.size)
-  (best.2, density, rounded(density * reading.depth, 1000))
+  (best.3, density, rounded(density * reading.depth, 1000))
 }
 
 // The water of each answer that has no pit.
