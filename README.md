@@ -74,6 +74,7 @@ For every survey:
 - `convert` never uses a default. It refuses exactly the stakes that have no qualifying pit, and `refused()` lists those, in order.
 - With a default, every stake gets a value. Exactly those with no qualifying pit are flagged, and they get the density that you gave.
 - The total is the sum of the stake values. It's complete exactly when every stake got its density from a pit, and partial exactly when a stake was refused. Otherwise it's `:with_default`, and also gives the sum of the default rows.
+- Reordering the pits changes no stake's water, unless two pits are equally near it and have the same date.
 - The water is never deeper than the snow, and deeper or denser snow never holds less.
 - The report's table has a line for each stake, in order, with its name, date, depth, density, water and source, and long names are cut as above. The source is `DEFAULT` exactly where the default was used, and `REFUSED` exactly where the stake was refused. The total follows, marked `PARTIAL` exactly when it's partial, and `DEFAULT`, with that sum, exactly when it includes a default.
 - The package's calls end, and don't overflow or panic, given enough memory.

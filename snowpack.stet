@@ -100,3 +100,29 @@ pub spec fn follows_the_rules(
       :default => has_no_pit(row.stake, pits, limits) and default_density == value.density
     }
 }
+
+// The order of the pits changes no stake's water, unless two are equally near it and have one date.
+pub proof fn pit_order_changes_no_water(
+  stakes: [Stake],
+  at: Size,
+  pits: [Pit],
+  reordered: [Pit],
+  limits: Limits,
+  default_density: Density,
+) {
+  require at < stakes.size, is_permutation(pits, reordered)
+  require every first, one in pits {
+    every second, other in pits {
+      first == second
+        or one.date != other.date
+        or squared_distance(stakes[at], one) != squared_distance(stakes[at], other)
+    }
+  }
+
+  claim convert(stakes, pits, limits).rows[at].value?.water_mm
+    == convert(stakes, reordered, limits).rows[at].value?.water_mm
+  claim convert_with_default_density(stakes, pits, limits, default_density).rows[at].value?.water_mm
+    == convert_with_default_density(
+      stakes, reordered, limits, default_density,
+    ).rows[at].value?.water_mm
+}
