@@ -65,9 +65,6 @@ proof fn without_marks_join(first: [u8], second: [u8]) {
   require is_utf8(first)
 
   claim without_marks(first + second) == without_marks(first) + without_marks(second)
-
-  utf8_chars_join(first, second)
-  filter_join(utf8_chars(first), utf8_chars(second), code => code != 0x200e)
 }
 
 proof fn without_marks_cut(text: [u8], at: Int) {
@@ -76,5 +73,4 @@ proof fn without_marks_cut(text: [u8], at: Int) {
   claim without_marks(text) == without_marks(text[..at]) + without_marks(text[at..])
 
   utf8_chars_cut(text, at)
-  filter_join(utf8_chars(text[..at]), utf8_chars(text[at..]), code => code != 0x200e)
 }
