@@ -59,7 +59,7 @@ If any stake gets the default, even for 0 mm of water, the total is `:with_defau
 season total: 659 mm (DEFAULT: 294 mm of it rests on the default density)
 ```
 
-That function is the only way to get a default, and it's marked as an opt-out. To ban it, put this in your program's package.stet, or add the second line to the `limits` block that's there. `nobody may use other opt-outs` bans it too. Either line covers all of your modules and the packages that they use.
+`convert_with_default_density` is the only way to get a default, and it's marked as an opt-out. To ban it, put this in your program's package.stet, or add the second line to the `limits` block that's there. `nobody may use other opt-outs` bans it too. Either line covers all of your modules and the packages that they use.
 
 ```text
 limits
