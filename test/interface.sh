@@ -29,14 +29,18 @@ pub data Limits { max_distance_m: u32, max_days: u32 }
 pub data NoLayers { pit_name: Text }
 pub data PitUsed { index: Size, name: Text, date: Date }
 pub data Position { east_m: i32, north_m: i32 }
+pub data Round { from: Date, to: Date, stakes_with_value: Size }
 pub data Row { stake: Stake, value: Value? }
 pub data Stake { name: Text, position: Position, date: Date, depth_mm: Millimetres }
+pub data StakeSummary { name: Text, position: Position }
 pub data Value { water_mm: Millimetres, density: Density, source: Source }
 pub fn Pit.new(name: Str, position: Position, date: Date, layers: [Layer]) -> Pit fails NoLayers
 pub fn Season.refused(self) -> List<Stake>
 pub fn Season.report(self) -> Text
+pub fn Season.winter_summary(self, span: Days) -> WinterSummary
 pub fn convert(stakes: [Stake], pits: [Pit], limits: Limits) -> Season
 pub restricted fn convert_with_default_density(stakes: [Stake], pits: [Pit], limits: Limits, default_density: Density) -> Season
+pub type Days = Int where it >= 0
 pub type Density = Int where 1 <= it <= 1000
 pub type Millimetres = Int where 0 <= it <= 0xffff_ffff
 pub type Pit { pub readonly name: Text, pub readonly position: Position, pub readonly date: Date, pub readonly layers: List<Layer>, pub readonly density: Density }
@@ -44,4 +48,5 @@ pub type Season { pub readonly rows: List<Row>, pub readonly total: Total }
 pub type Source = pit(PitUsed) | default
 pub type Thickness = Millimetres where it >= 1
 pub type Total = complete(i128) | partial(i128) | with_default(mm: i128, default_mm: i128)
+pub type WinterSummary { pub readonly rounds: List<Round>, pub readonly stakes: List<StakeSummary> }
 END
