@@ -2,8 +2,10 @@
 
 part of snowpack
 
-// One walk of the line. `from` and `to` are the dates of its first and last readings.
-pub data Round { from: Date, to: Date, stakes_with_value: Size }
+// One walk of the line. `from` and `to` are the dates of its first and last readings. The change
+// is the mean gain since the round just before, over the stakes that have a value in both. A figure
+// with no value to work from is none.
+pub data Round { from: Date, to: Date, stakes_with_value: Size, mean: Figure?, change: Figure? }
 
 // All the readings that have this name and position.
 pub data StakeSummary { name: Text, position: Position }
@@ -21,6 +23,8 @@ pub fn Season.winter_summary(self, span: Days) -> WinterSummary {
     from: periods[at].from,
     to: periods[at].to,
     stakes_with_value: values[at].size,
+    mean: mean_of(values[at], sites.size),
+    change: if at == 0 { none } else { change_between(values[at - 1], values[at], sites.size) },
   })
 
   stakes = sites.map(site => StakeSummary { name: site.name, position: site.position })

@@ -24,12 +24,14 @@ sed -n 's/^| //p' interface |
 diff -u - declarations <<END
 NoLayers is Shown
 Total is Shown
+pub data Figure { mm: Int, marks: Marks }
 pub data Layer { thickness_mm: Thickness, density: Density }
 pub data Limits { max_distance_m: u32, max_days: u32 }
+pub data Marks { is_partial: Bool, has_default: Bool }
 pub data NoLayers { pit_name: Text }
 pub data PitUsed { index: Size, name: Text, date: Date }
 pub data Position { east_m: i32, north_m: i32 }
-pub data Round { from: Date, to: Date, stakes_with_value: Size }
+pub data Round { from: Date, to: Date, stakes_with_value: Size, mean: Figure?, change: Figure? }
 pub data Row { stake: Stake, value: Value? }
 pub data Stake { name: Text, position: Position, date: Date, depth_mm: Millimetres }
 pub data StakeSummary { name: Text, position: Position }

@@ -1,5 +1,8 @@
 // The winter summary, on a line of two stakes with three pits.
-import snowpack { Days, Density, Layer, Limits, Millimetres, Pit, Position, Season, Stake }
+import snowpack {
+  Days, Density, Figure, Layer, Limits, Marks, Millimetres, Pit, Position, Season, Stake,
+  WinterSummary,
+}
 import time { Date }
 
 fn on(day: Str) -> Date { Date.parse("2027-{day}") else panic("2027 has no {day}") }
@@ -76,4 +79,99 @@ test "a stake is a name and a position, and is listed where it first appears" {
 
   expect stakes.map(stake => "{stake.name} {stake.position.east_m}")
     == ["A2 100", "A1 -900", "A1 10", "a1 10"]
+}
+
+fn marked(figure: Str, marks: Marks) -> Text {
+  partial = if marks.is_partial { " PARTIAL" } else { "" }
+  default = if marks.has_default { " DEFAULT" } else { "" }
+  "{figure}{partial}{default}"
+}
+
+fn spelled(figure: Figure?) -> Text { figure.map(it => marked("{it.mm}", it.marks)) else "none" }
+
+fn means(summary: WinterSummary) -> List<Text> { summary.rounds.map(round => spelled(round.mean)) }
+
+fn changes(summary: WinterSummary) -> List<Text> {
+  summary.rounds.map(round => spelled(round.change))
+}
+
+test "each round has a mean, and each but the first a change" {
+  summary = season_of(each(three_visits(), three_visits().reversed())).winter_summary(2)
+  expect means(summary) == ["120", "315", "300"]
+  expect changes(summary) == ["none", "195", "-15"]
+}
+
+fn missing_a2_in_february() -> List<Stake> {
+  three_visits().filter(stake => stake != a2("02-08", 600))
+}
+
+test "a missed stake is left out of the changes, and marks them and its round's mean" {
+  season = season_of(missing_a2_in_february())
+  summary = season.winter_summary(2)
+  expect summary.rounds.map(round => round.stakes_with_value) == [2, 1, 2]
+  expect means(summary) == ["120", "450 PARTIAL", "300"]
+  expect changes(summary) == ["none", "290 PARTIAL", "-50 PARTIAL"]
+  expect season.total == :complete(1290)
+}
+
+// No pit qualifies in March.
+fn with_march() -> List<Stake> { three_visits() + [a1("03-08", 1800), a2("03-08", 700)] }
+
+test "a round with no values has no figures, and the next has no change" {
+  summary = season_of(with_march()).winter_summary(2)
+  expect summary.rounds[2].stakes_with_value == 0
+  expect means(summary) == ["120", "315", "none", "300"]
+  expect changes(summary) == ["none", "195", "none", "none"]
+}
+
+test "a default marks its round's mean, and the changes on both sides" {
+  summary = season_of(with_march(), 100).winter_summary(2)
+  expect means(summary) == ["120", "315", "125 DEFAULT", "300"]
+  expect changes(summary) == ["none", "195", "-190 DEFAULT", "175 DEFAULT"]
+}
+
+test "a default that a change leaves out doesn't mark it" {
+  far = reading("far", 900, "02-08", 1000)
+  summary = season_of([a1("01-05", 800), a1("02-08", 1500), far], 100).winter_summary(2)
+  expect means(summary) == ["160 PARTIAL", "275 DEFAULT"]
+  expect changes(summary) == ["none", "290 PARTIAL"]
+}
+
+test "a stake's latest reading in a round counts, and of two on one date, the later in the list" {
+  season = season_of(rereadings())
+  expect season.total == :complete(540)
+  expect means(season.winter_summary(2)) == ["100", "140"]
+  expect changes(season.winter_summary(2)) == ["none", "40"]
+  expect means(season.winter_summary(0)) == ["180", "100", "140"]
+  expect changes(season.winter_summary(0)) == ["none", "-80", "40"]
+}
+
+test "a later reading replaces a measured one if it got the default, but not if it was refused" {
+  stakes = [a1("01-08", 700), a1("01-09", 900)]
+  expect means(season_of(stakes).winter_summary(2)) == ["140"]
+  expect means(season_of(stakes, 100).winter_summary(2)) == ["90 DEFAULT"]
+}
+
+fn one_small_bump() -> List<Stake> {
+  ["01-05", "01-06", "01-07", "01-08"].flat_map(day => [
+    a1(day, if day == "01-06" { 505 } else { 500 }),
+    a2(day, 500),
+  ])
+}
+
+test "half a millimetre rounds up in a mean, and away from zero in a change" {
+  summary = season_of(one_small_bump()).winter_summary(0)
+  expect means(summary) == ["100", "101", "100", "100"]
+  expect changes(summary) == ["none", "1", "-1", "0"]
+}
+
+test "the deepest snow can fall and melt" {
+  stakes = [("03-01", 0), ("03-02", 0xffff_ffff), ("03-03", 0)].flat_map(((day, depth_mm)) => [
+    a1(day, depth_mm),
+    a2(day, depth_mm),
+  ])
+
+  summary = season_of(stakes, 1000).winter_summary(0)
+  expect means(summary) == ["0 DEFAULT", "4294967295 DEFAULT", "0 DEFAULT"]
+  expect changes(summary) == ["none", "4294967295 DEFAULT", "-4294967295 DEFAULT"]
 }
