@@ -8,6 +8,8 @@ pub data Marks { is_partial: Bool, has_default: Bool }
 
 pub data Figure { mm: Int, marks: Marks }
 
+pub data Peak { mm: Int, date: Date, marks: Marks }
+
 fn mean_of(values: Values, stake_count: Size) -> Figure? {
   readings = values.values()
   if readings.is_empty() { return none }
@@ -43,4 +45,17 @@ fn change_between(before: Values, after: Values, stake_count: Size) -> Figure? {
 fn rounded_mean(sum: i128, count: Size) -> Int {
   size = Int((2 * sum.abs() + count) / (2 * count))
   if sum < 0 { -size } else { size }
+}
+
+// Returns the earliest of the highest candidates. They're in date order, and a round gives one or
+// none. Any of them could have won with other readings or another default, so all their marks
+// count.
+fn highest(candidates: [Peak], round_count: Size) -> Peak? {
+  best = try candidates.max_by(each => each.mm)
+  marks = Marks {
+    is_partial: candidates.size < round_count or candidates.any(each => each.marks.is_partial),
+    has_default: candidates.any(each => each.marks.has_default),
+  }
+
+  Peak { mm: best.mm, date: best.date, marks }
 }

@@ -64,3 +64,13 @@ fn values_by_round(rows: [Row], periods: [Period]) -> List<Values> {
 
   rounds
 }
+
+// Gives the values of each stake that has any, in date order.
+fn values_by_stake(rounds: [Values]) -> Map<Site, List<Reading>> {
+  var stakes = Map<Site, List<Reading>>()
+  for values in rounds {
+    for site, reading in values { stakes.get_or_insert(site, []).push(reading) }
+  }
+
+  stakes
+}

@@ -7,11 +7,16 @@ part of snowpack
 // with no value to work from is none.
 pub data Round { from: Date, to: Date, stakes_with_value: Size, mean: Figure?, change: Figure? }
 
-// All the readings that have this name and position.
-pub data StakeSummary { name: Text, position: Position }
+// All the readings that have this name and position. The peak is none if they were all refused.
+pub data StakeSummary { name: Text, position: Position, peak: Peak? }
 
-// The rounds are in date order, and the stakes in the order that they first appear.
-pub type WinterSummary { pub readonly rounds: List<Round>, pub readonly stakes: List<StakeSummary> }
+// The rounds are in date order, and the stakes in the order that they first appear. The peak is the
+// highest mean, with its round's first date.
+pub type WinterSummary {
+  pub readonly rounds: List<Round>,
+  pub readonly peak: Peak?,
+  pub readonly stakes: List<StakeSummary>,
+}
 
 // A round starts with the earliest reading that's left, and takes every reading up to `span` days
 // later, inclusive.
@@ -27,6 +32,36 @@ pub fn Season.winter_summary(self, span: Days) -> WinterSummary {
     change: if at == 0 { none } else { change_between(values[at - 1], values[at], sites.size) },
   })
 
-  stakes = sites.map(site => StakeSummary { name: site.name, position: site.position })
-  WinterSummary { rounds, stakes }
+  histories = values_by_stake(values)
+  stakes = sites.map(site => StakeSummary {
+    name: site.name,
+    position: site.position,
+    peak: if histories.get(site) is some(history) {
+      stake_peak(history, rounds.size)
+    } else {
+      none
+    },
+  })
+
+  WinterSummary { rounds, peak: winter_peak(rounds), stakes }
+}
+
+fn winter_peak(rounds: [Round]) -> Peak? {
+  candidates = rounds.filter_map(round => round.mean.map(mean => Peak {
+    mm: mean.mm,
+    date: round.from,
+    marks: mean.marks,
+  }))
+
+  highest(candidates, rounds.size)
+}
+
+fn stake_peak(history: [Reading], round_count: Size) -> Peak? {
+  candidates = history.map(reading => Peak {
+    mm: reading.water_mm,
+    date: reading.date,
+    marks: Marks { is_partial: false, has_default: reading.is_default },
+  })
+
+  highest(candidates, round_count)
 }

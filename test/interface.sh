@@ -29,12 +29,13 @@ pub data Layer { thickness_mm: Thickness, density: Density }
 pub data Limits { max_distance_m: u32, max_days: u32 }
 pub data Marks { is_partial: Bool, has_default: Bool }
 pub data NoLayers { pit_name: Text }
+pub data Peak { mm: Int, date: Date, marks: Marks }
 pub data PitUsed { index: Size, name: Text, date: Date }
 pub data Position { east_m: i32, north_m: i32 }
 pub data Round { from: Date, to: Date, stakes_with_value: Size, mean: Figure?, change: Figure? }
 pub data Row { stake: Stake, value: Value? }
 pub data Stake { name: Text, position: Position, date: Date, depth_mm: Millimetres }
-pub data StakeSummary { name: Text, position: Position }
+pub data StakeSummary { name: Text, position: Position, peak: Peak? }
 pub data Value { water_mm: Millimetres, density: Density, source: Source }
 pub fn Pit.new(name: Str, position: Position, date: Date, layers: [Layer]) -> Pit fails NoLayers
 pub fn Season.refused(self) -> List<Stake>
@@ -50,5 +51,5 @@ pub type Season { pub readonly rows: List<Row>, pub readonly total: Total }
 pub type Source = pit(PitUsed) | default
 pub type Thickness = Millimetres where it >= 1
 pub type Total = complete(i128) | partial(i128) | with_default(mm: i128, default_mm: i128)
-pub type WinterSummary { pub readonly rounds: List<Round>, pub readonly stakes: List<StakeSummary> }
+pub type WinterSummary { pub readonly rounds: List<Round>, pub readonly peak: Peak?, pub readonly stakes: List<StakeSummary> }
 END

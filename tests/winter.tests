@@ -175,3 +175,52 @@ test "the deepest snow can fall and melt" {
   expect means(summary) == ["0 DEFAULT", "4294967295 DEFAULT", "0 DEFAULT"]
   expect changes(summary) == ["none", "4294967295 DEFAULT", "-4294967295 DEFAULT"]
 }
+
+// The winter's peak, and then each stake's.
+fn peaks(summary: WinterSummary) -> List<Text> {
+  ([summary.peak] + summary.stakes.map(stake => stake.peak)).map(
+    peak => peak.map(it => marked("{it.mm} {it.date}", it.marks)) else "none"
+  )
+}
+
+test "the winter and each stake have a peak" {
+  expect peaks(season_of(three_visits()).winter_summary(2))
+    == ["315 2027-02-08", "450 2027-02-08", "200 2027-04-06"]
+}
+
+test "a missed reading marks the winter's peak and that stake's, and no other" {
+  expect peaks(season_of(missing_a2_in_february()).winter_summary(2))
+    == ["450 2027-02-08 PARTIAL", "450 2027-02-08", "200 2027-04-06 PARTIAL"]
+}
+
+test "a refusal or a default marks a peak, even one in another round" {
+  (season, mark) =
+    each((season_of(with_march()), "PARTIAL"), (season_of(with_march(), 100), "DEFAULT"))
+  expect peaks(season.winter_summary(2))
+    == ["315 2027-02-08 {mark}", "450 2027-02-08 {mark}", "200 2027-04-06 {mark}"]
+}
+
+test "a reading that was replaced can't be a peak, or mark one" {
+  expect peaks(season_of(rereadings()).winter_summary(2)) == ["140 2027-01-08", "140 2027-01-08"]
+  expect peaks(season_of(rereadings()).winter_summary(0)) == ["180 2027-01-05", "180 2027-01-05"]
+  expect peaks(season_of([a1("01-08", 700), a1("01-09", 900)]).winter_summary(2))
+    == ["140 2027-01-08", "140 2027-01-08"]
+
+  // The winter's peak has its round's first date, and the stake's has its reading's.
+  expect peaks(season_of([a1("01-01", 900), a1("01-02", 700)], 1000).winter_summary(2))
+    == ["140 2027-01-01", "140 2027-01-02"]
+}
+
+test "the earliest of equal peaks wins" {
+  expect peaks(season_of(one_small_bump()).winter_summary(0))
+    == ["101 2027-01-06", "101 2027-01-06", "100 2027-01-05"]
+
+  // The second mean is higher, but only before it's rounded.
+  stakes = [a1("01-05", 505), a2("01-05", 500), a1("01-06", 505), a2("01-06", 505)]
+  expect peaks(season_of(stakes).winter_summary(0))[0] == "101 2027-01-05"
+}
+
+test "bare ground peaks at 0, but refused readings have no peak" {
+  expect peaks(season_of([a1("01-05", 0)]).winter_summary(2)) == ["0 2027-01-05", "0 2027-01-05"]
+  expect peaks(season_of([a1("03-08", 800)]).winter_summary(2)) == ["none", "none"]
+}
