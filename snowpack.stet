@@ -9,7 +9,7 @@ must be proved
 must not panic
 must terminate
 
-part water, pit, choice, season, report, direction, rounds, figures, winter
+part water, pit, choice, season, report, direction, rounds, figures, winter, winter_report
 
 // Only the two conversions lead to a water equivalent or a Season. The helpers between, such as
 // row_for, trust any density that they're given, so through one of those an importer could get a

@@ -41,6 +41,7 @@ pub fn Pit.new(name: Str, position: Position, date: Date, layers: [Layer]) -> Pi
 pub fn Season.refused(self) -> List<Stake>
 pub fn Season.report(self) -> Text
 pub fn Season.winter_summary(self, span: Days) -> WinterSummary
+pub fn WinterSummary.report(self) -> Text
 pub fn convert(stakes: [Stake], pits: [Pit], limits: Limits) -> Season
 pub restricted fn convert_with_default_density(stakes: [Stake], pits: [Pit], limits: Limits, default_density: Density) -> Season
 pub type Days = Int where it >= 0

@@ -216,3 +216,46 @@ test "however long the names, they add little to any line" (
     expect line.char_count() <= unnamed.lines()[index].char_count() + most_added
   }
 }
+
+// The lines of the stakes' table in a winter summary, where the second stake is refused.
+fn summary_lines(first: Str, second: Str) -> List<Text> {
+  date = Date { year: 2027, month: 1, day: 5 }
+  pit = Pit("P", Position { east_m: 0, north_m: 0 }, date, [
+    Layer { thickness_mm: 1, density: 200 },
+  ])
+  stakes = [
+    Stake { name: first, position: Position { east_m: 10, north_m: 0 }, date, depth_mm: 800 },
+    Stake { name: second, position: Position { east_m: -900, north_m: 0 }, date, depth_mm: 400 },
+  ]
+
+  season = snowpack.convert(stakes, [pit], Limits { max_distance_m: 250, max_days: 3 })
+  season.winter_summary(2).report().lines()[4..].map(line => "{line}")
+}
+
+test "a Hebrew name leaves a summary's numbers under their headings" {
+  expect displayed(summary_lines("A1", hermon)[2], each(Viewer.all))
+    == "{reversed(hermon)}    -900        0        -  -           REFUSED"
+}
+
+test "whatever the names, each cell of a summary is shown under its heading" (
+  first: Name,
+  second: Name,
+  viewer: Viewer,
+) {
+  names: List<Text> = ["stake", displayed_alone(first), displayed_alone(second)]
+  width = names.map(name => unicode.display_width(name)).max() else panic("there are three")
+  padded = names.map(name => unicode.pad_end(name, width))
+  lines = summary_lines(text_of(first), text_of(second))
+  expect lines.map(line => displayed(line, viewer)) == [
+    "{padded[0]}  east m  north m  peak mm  date        note",
+    "{padded[1]}      10        0      160  2027-01-05",
+    "{padded[2]}    -900        0        -  -           REFUSED",
+  ]
+
+  // Only a line with a right-to-left name may have a direction mark.
+  for index, pieces in [List<Piece>(), first, second] {
+    if lines[index].char_list().any(c => c.is_unsafe_to_print()) {
+      expect pieces.any(piece => piece.is_right_to_left)
+    }
+  }
+}

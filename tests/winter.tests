@@ -224,3 +224,113 @@ test "bare ground peaks at 0, but refused readings have no peak" {
   expect peaks(season_of([a1("01-05", 0)]).winter_summary(2)) == ["0 2027-01-05", "0 2027-01-05"]
   expect peaks(season_of([a1("03-08", 800)]).winter_summary(2)) == ["none", "none"]
 }
+
+test "the text has the rounds, the peak and the stakes" {
+  rounds = """
+    from        to          stakes  mean mm  change mm  note
+    2027-01-05  2027-01-06     2/2      120          -
+    2027-02-08  2027-02-08     2/2      315       +195
+    2027-04-06  2027-04-06     2/2      300        -15
+    peak: 315 mm in the round from 2027-02-08
+
+    stake  east m  north m  peak mm  date        note
+    """
+
+  first = "A1         10        0      450  2027-02-08"
+  second = "A2        100        0      200  2027-04-06"
+  expect season_of(three_visits()).winter_summary(2).report() == "{rounds}\n{first}\n{second}"
+  expect season_of(three_visits().reversed()).winter_summary(2).report()
+    == "{rounds}\n{second}\n{first}"
+}
+
+test "the text says which figures are partial" {
+  expect season_of(missing_a2_in_february()).winter_summary(2).report() == """
+    from        to          stakes  mean mm  change mm  note
+    2027-01-05  2027-01-06     2/2      120          -
+    2027-02-08  2027-02-08     1/2      450       +290  mean PARTIAL, change PARTIAL
+    2027-04-06  2027-04-06     2/2      300        -50  change PARTIAL
+    peak: 450 mm in the round from 2027-02-08 (PARTIAL)
+
+    stake  east m  north m  peak mm  date        note
+    A1         10        0      450  2027-02-08
+    A2        100        0      200  2027-04-06  PARTIAL
+    """
+}
+
+test "the text shows a refused round with no figures and no note, and a defaulted one with both" {
+  expect season_of(with_march()).winter_summary(2).report().lines()[3..6] == [
+    "2027-03-08  2027-03-08     0/2        -          -",
+    "2027-04-06  2027-04-06     2/2      300          -",
+    "peak: 315 mm in the round from 2027-02-08 (PARTIAL)",
+  ]
+
+  expect season_of(with_march(), 100).winter_summary(2).report().lines()[3..6] == [
+    "2027-03-08  2027-03-08     2/2      125       -190  mean DEFAULT, change DEFAULT",
+    "2027-04-06  2027-04-06     2/2      300       +175  change DEFAULT",
+    "peak: 315 mm in the round from 2027-02-08 (DEFAULT)",
+  ]
+}
+
+test "the text gives a figure both marks" {
+  expect season_of(three_visits() + [a1("03-08", 1800)], 300).winter_summary(2).report() == """
+    from        to          stakes  mean mm  change mm  note
+    2027-01-05  2027-01-06     2/2      120          -
+    2027-02-08  2027-02-08     2/2      315       +195
+    2027-03-08  2027-03-08     1/2      540        +90  mean PARTIAL DEFAULT, change PARTIAL DEFAULT
+    2027-04-06  2027-04-06     2/2      300       -140  change PARTIAL DEFAULT
+    peak: 540 mm in the round from 2027-03-08 (PARTIAL DEFAULT)
+
+    stake  east m  north m  peak mm  date        note
+    A1         10        0      540  2027-03-08  DEFAULT
+    A2        100        0      200  2027-04-06  PARTIAL
+    """
+}
+
+test "a change is shown with its sign unless it's 0" {
+  lines = season_of(one_small_bump()).winter_summary(0).report().lines()
+  expect lines[1..5].map(line => line.words().list()[4..].join(" ")) == ["-", "+1", "-1", "0"]
+
+  // A loss of a third of a millimetre is no loss.
+  stakes = [
+    a1("01-05", 505),
+    a2("01-05", 500),
+    reading("A3", 0, "01-05", 500),
+    a1("01-06", 500),
+    a2("01-06", 500),
+    reading("A3", 0, "01-06", 500),
+  ]
+
+  expect season_of(stakes).winter_summary(0).report().lines()[2].ends_with(" 0")
+}
+
+test "a stake whose readings were all refused still has a line" {
+  stakes = [a1("01-05", 800), reading("A1", -900, "01-05", 400)]
+  expect season_of(stakes).winter_summary(2).report() == """
+    from        to          stakes  mean mm  change mm  note
+    2027-01-05  2027-01-05     1/2      160          -  mean PARTIAL
+    peak: 160 mm in the round from 2027-01-05 (PARTIAL)
+
+    stake  east m  north m  peak mm  date        note
+    A1         10        0      160  2027-01-05
+    A1       -900        0        -  -           REFUSED
+    """
+}
+
+test "a season with no readings has headings and no peak" {
+  expect season_of([]).winter_summary(2).report() == """
+    from  to  stakes  mean mm  change mm  note
+    peak: none
+
+    stake  east m  north m  peak mm  date  note
+    """
+}
+
+test "long names are cut in the text, but are kept and told apart in the data" {
+  long = "é".repeat(60)
+  names: List<Text> = [long, "{long}1", "{long}2"]
+  summary = season_of(names.map(name => reading(name, 10, "01-05", 800))).winter_summary(2)
+  cut = "é".repeat(59) + "…"
+  expect summary.stakes.map(stake => stake.name) == names
+  expect summary.report().lines()[5..].map(line => "{line}")
+    == [long, cut, cut].map(name => "{name}      10        0      160  2027-01-05")
+}
