@@ -11,6 +11,9 @@ pub data Figure { mm: Int, marks: Marks }
 pub data Peak { mm: Int, date: Date, marks: Marks }
 
 fn mean_of(values: Values, stake_count: Size) -> Figure? {
+  claim is_the_mean(result, values, values.size < stake_count)
+  claim if result is some(mean) { is_in_range_of(mean.mm, values) }
+
   readings = values.values()
   if readings.is_empty() { return none }
 
@@ -28,21 +31,33 @@ fn mean_of(values: Values, stake_count: Size) -> Figure? {
 // This isn't the difference of the two means, in which a missed stake would look like snowfall or
 // melt.
 fn change_between(before: Values, after: Values, stake_count: Size) -> Figure? {
+  claim is_the_change(result, before, after, before.size < stake_count or after.size < stake_count)
+  claim if is_unchanged(before, after) and result is some(change) { change.mm == 0 }
+
   var gain: i128 = 0, count = 0, has_default = false
-  for site, now in after {
-    then = before.get(site) else continue
+  entries = after.entry_list()
+  for at, entry in entries {
+    invariant count == count_in_both(before, entries[..at])
+    invariant gain == gain_since(before, entries[..at])
+
+    now = entry.value
+    then = before.get(entry.key) else continue
     gain += now.water_mm - then.water_mm
     count += 1
     if now.is_default or then.is_default { has_default = true }
   }
 
   if count == 0 { return none }
-  marks = Marks { is_partial: count < stake_count, has_default }
+  marks = Marks { is_partial: min(before.size, after.size) < stake_count, has_default }
   Figure { mm: rounded_mean(gain, count), marks }
 }
 
 // Halves round away from zero, so that melt and snowfall round alike.
 fn rounded_mean(sum: i128, count: Size) -> Int {
+  proved require count > 0, -0xffff_ffff * count <= sum <= 0xffff_ffff * count
+
+  claim is_rounded_away_from_zero(result, sum, count)
+
   size = Int((2 * sum.abs() + count) / (2 * count))
   if sum < 0 { -size } else { size }
 }
@@ -58,4 +73,55 @@ fn highest(candidates: [Peak], round_count: Size) -> Peak? {
   }
 
   Peak { mm: best.mm, date: best.date, marks }
+}
+
+// The claims are written in terms of these definitions, which the code above doesn't share.
+
+spec fn is_rounded_away_from_zero(rounded: Int, sum: Int, count: Int) -> Bool {
+  if sum >= 0 {
+    is_rounded_half_up(rounded, sum, count)
+  } else {
+    is_rounded_half_up(-rounded, -sum, count)
+  }
+}
+
+spec fn is_the_mean(found: Figure?, values: Values, is_partial: Bool) -> Bool {
+  mean = found else return values.size == 0
+  values.size > 0
+    and is_rounded_half_up(mean.mm, values.values().sum(reading => reading.water_mm), values.size)
+    and mean.marks.is_partial == is_partial
+    and mean.marks.has_default == any _, reading in values { reading.is_default }
+}
+
+spec fn is_the_change(found: Figure?, before: Values, after: Values, is_partial: Bool) -> Bool {
+  count = count_in_both(before, after.entry_list())
+  change = found else return count == 0
+  count > 0
+    and is_rounded_away_from_zero(change.mm, gain_since(before, after.entry_list()), count)
+    and change.marks.is_partial == is_partial
+    and change.marks.has_default == any site, now in after {
+      before.get(site) is some(then) and (then.is_default or now.is_default)
+    }
+}
+
+spec fn count_in_both(before: Values, after: [MapEntry<Site, Reading>]) -> Int {
+  after.count(entry => before.has(entry.key))
+}
+
+spec fn gain_since(before: Values, after: [MapEntry<Site, Reading>]) -> Int {
+  after.sum(entry => if before.get(entry.key) is some(then) {
+    entry.value.water_mm - then.water_mm
+  } else {
+    0
+  })
+}
+
+spec fn is_unchanged(before: Values, after: Values) -> Bool {
+  every site, now in after {
+    if before.get(site) is some(then) { then.water_mm == now.water_mm }
+  }
+}
+
+spec fn is_in_range_of(mm: Int, values: Values) -> Bool {
+  any _, low in values { low.water_mm <= mm } and any _, high in values { mm <= high.water_mm }
 }
