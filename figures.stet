@@ -62,11 +62,10 @@ fn rounded_mean(sum: i128, count: Size) -> Int {
   if sum < 0 { -size } else { size }
 }
 
-// Returns the earliest of the highest candidates. They're in date order, and a round gives one or
-// none. Any of them could have won with other readings or another default, so all their marks
-// count.
+// Returns the earliest of the highest candidates, of which a round gives one or none. Any of them
+// could have won with other readings or another default, so all their marks count.
 fn highest(candidates: [Peak], round_count: Size) -> Peak? {
-  best = try candidates.max_by(each => each.mm)
+  best = try candidates.max_by(each => (each.mm, -each.date.day_number()))
   marks = Marks {
     is_partial: candidates.size < round_count or candidates.any(each => each.marks.is_partial),
     has_default: candidates.any(each => each.marks.has_default),

@@ -9,7 +9,17 @@ must be proved
 must not panic
 must terminate
 
-part water, pit, choice, season, report, direction, rounds, figures, winter, winter_report
+part water
+part pit
+part choice
+part season
+part report
+part direction
+part rounds
+part figures
+part winter
+part winter_report
+part proofs/winter
 
 // Only the two conversions lead to a water equivalent or a Season. The helpers between, such as
 // row_for, trust any density that they're given, so through one of those an importer could get a

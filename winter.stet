@@ -32,6 +32,13 @@ pub fn Season.winter_summary(self, span: Days) -> WinterSummary {
       and has_the_figures(round, at, the_values, the_sites)
   }
 
+  claim is_the_winter_peak(result.peak, result.rounds, the_values, the_sites)
+  claim result.stakes.size == the_sites.size and every at, stake in result.stakes {
+    stake.name == the_sites[at].name
+      and stake.position == the_sites[at].position
+      and is_the_stake_peak(stake.peak, the_sites[at], the_values)
+  }
+
   // A missed stake never looks like snowfall or melt.
   claim every at, round in result.rounds {
     if round.change is some(change) and change.mm != 0 {
@@ -39,9 +46,11 @@ pub fn Season.winter_summary(self, span: Days) -> WinterSummary {
     }
   }
 
-  // A mean lies between its round's least and greatest values.
+  // A mean lies between its round's least and greatest values, and none is above the winter's peak.
   claim every at, round in result.rounds {
-    if round.mean is some(mean) { is_in_range_of(mean.mm, the_values[at]) }
+    if round.mean is some(mean) {
+      is_in_range_of(mean.mm, the_values[at]) and result.peak is some(peak) and mean.mm <= peak.mm
+    }
   }
 
   sites = sites_in(@rows)
@@ -70,20 +79,49 @@ pub fn Season.winter_summary(self, span: Days) -> WinterSummary {
     },
   })
 
+  prove every at, stake in stakes { is_the_stake_peak(stake.peak, sites[at], values) } by {
+    a_history_gives_the_stake_peak(stake.peak, sites[at], values)
+  }
+
   WinterSummary { rounds, peak: winter_peak(rounds), stakes }
 }
 
 fn winter_peak(rounds: [Round]) -> Peak? {
+  claim (result is none) == every round in rounds { round.mean is none }
+  claim if result is some(peak) { is_the_highest_mean(peak, rounds) }
+  claim if result is some(peak) {
+    peak.marks.is_partial == any round in rounds { round.mean?.marks.is_partial != false }
+  }
+
+  claim if result is some(peak) {
+    peak.marks.has_default == any round in rounds { round.mean?.marks.has_default == true }
+  }
+
   candidates = rounds.filter_map(round => round.mean.map(mean => Peak {
     mm: mean.mm,
     date: round.from,
     marks: mean.marks,
   }))
 
+  prove (candidates.size < rounds.size) == any round in rounds { round.mean is none }
+  prove every round in rounds {
+    if round.mean is some(mean) {
+      candidates.has(Peak { mm: mean.mm, date: round.from, marks: mean.marks })
+    }
+  }
+
+  prove every each in candidates {
+    any round in rounds {
+      round.mean is some(mean) and each == Peak { mm: mean.mm, date: round.from, marks: mean.marks }
+    }
+  }
+
   highest(candidates, rounds.size)
 }
 
 fn stake_peak(history: [Reading], round_count: Size) -> Peak? {
+  claim is_the_peak_of(result, history, round_count)
+
   candidates = history.map(reading => Peak {
     mm: reading.water_mm,
     date: reading.date,
@@ -92,6 +130,56 @@ fn stake_peak(history: [Reading], round_count: Size) -> Peak? {
 
   highest(candidates, round_count)
 }
+
+// A figure with no mark rests on pits alone, and lacks no value.
+pub proof fn an_unmarked_figure_is_measured(season: Season, span: Days) {
+  spec summary = season.winter_summary(span)
+  spec sites = sites_in(season.rows)
+  spec periods = periods_in(season.rows, span)
+
+  claim every at, round in summary.rounds {
+    if is_unmarked(round.mean?.marks) { are_measured(sites, periods[at], season.rows) }
+  }
+
+  claim every at, round in summary.rounds {
+    if is_unmarked(round.change?.marks) {
+      at > 0
+        and are_measured(sites, periods[at - 1], season.rows)
+        and are_measured(sites, periods[at], season.rows)
+    }
+  }
+
+  claim if is_unmarked(summary.peak?.marks) {
+    every period in periods { are_measured(sites, period, season.rows) }
+  }
+
+  claim every at, stake in summary.stakes {
+    if is_unmarked(stake.peak?.marks) {
+      every period in periods { is_measured(sites[at], period, season.rows) }
+    }
+  }
+
+  spec values = values_by_round(season.rows, periods)
+  prove every at in 0..values.size {
+    every site in sites {
+      if values[at].get(site)?.is_default == false { is_measured(site, periods[at], season.rows) }
+    }
+  } by {
+    a_value_without_a_default_is_measured(values, season.rows, periods, at, site)
+  }
+
+  prove every at, round in summary.rounds {
+    if is_unmarked(round.change?.marks) {
+      at > 0
+        and has_no_gap_or_guess(values[at - 1], sites)
+        and has_no_gap_or_guess(values[at], sites)
+    }
+  } by {
+    an_unmarked_change_has_no_gap_or_guess(round, at, values, sites)
+  }
+}
+
+// The claims are written in terms of these definitions, which the code above doesn't share.
 
 spec fn lacks_a_value(values: Values, sites: [Site]) -> Bool {
   any site in sites { not values.has(site) }
@@ -113,13 +201,58 @@ spec fn has_the_figures(round: Round, at: Int, values: [Values], sites: [Site]) 
     }
 }
 
-// The code only counts a round's values, and doesn't look for the stakes that lack one.
-proof fn a_short_round_lacks_a_value(values: Values, sites: [Site]) {
-  require sites.all_distinct(site => site)
-  require every site, _ in values { sites.has(site) }
+spec fn is_the_winter_peak(found: Peak?, rounds: [Round], values: [Values], sites: [Site]) -> Bool {
+  peak = found else return every round in rounds { round.mean is none }
+  is_the_highest_mean(peak, rounds)
+    and peak.marks.is_partial == any each in values { lacks_a_value(each, sites) }
+    and peak.marks.has_default == any each in values {
+      any _, reading in each { reading.is_default }
+    }
+}
 
-  claim (values.size < sites.size) == lacks_a_value(values, sites)
+// Whether the peak is higher, or else as high and no later.
+spec fn is_unbeaten(peak: Peak, mm: Int, date: Date) -> Bool {
+  mm < peak.mm or (mm == peak.mm and peak.date.day_number() <= date.day_number())
+}
 
-  pigeonhole(values.keys(), site => site, sites)
-  if not lacks_a_value(values, sites) { pigeonhole(sites, site => site, values.keys()) }
+spec fn is_the_highest_mean(peak: Peak, rounds: [Round]) -> Bool {
+  any round in rounds { round.mean?.mm == peak.mm and round.from == peak.date }
+    and every round in rounds {
+      if round.mean is some(mean) { is_unbeaten(peak, mean.mm, round.from) }
+    }
+}
+
+spec fn is_the_stake_peak(found: Peak?, site: Site, values: [Values]) -> Bool {
+  peak = found else return every each in values { not each.has(site) }
+  any each in values {
+    each.get(site) is some(best) and best.water_mm == peak.mm and best.date == peak.date
+  }
+    and every each in values {
+      if each.get(site) is some(other) { is_unbeaten(peak, other.water_mm, other.date) }
+    }
+    and peak.marks.is_partial == any each in values { not each.has(site) }
+    and peak.marks.has_default == any each in values { each.get(site)?.is_default == true }
+}
+
+spec fn is_the_peak_of(found: Peak?, history: [Reading], round_count: Int) -> Bool {
+  peak = found else return history.size == 0
+  any best in history { best.water_mm == peak.mm and best.date == peak.date }
+    and every other in history { is_unbeaten(peak, other.water_mm, other.date) }
+    and peak.marks.is_partial == (history.size < round_count)
+    and peak.marks.has_default == any reading in history { reading.is_default }
+}
+
+spec fn is_unmarked(found: Marks?) -> Bool {
+  found is some(marks) and not marks.is_partial and not marks.has_default
+}
+
+// Whether the stake has a value in the round, from a row that has a pit.
+spec fn is_measured(site: Site, period: Period, rows: [Row]) -> Bool {
+  any at, row in rows {
+    counts(at, site, period, rows) and row.value?.source is some(:pit(_))
+  }
+}
+
+spec fn are_measured(sites: [Site], period: Period, rows: [Row]) -> Bool {
+  every site in sites { is_measured(site, period, rows) }
 }
