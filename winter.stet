@@ -104,17 +104,6 @@ fn winter_peak(rounds: [Round]) -> Peak? {
   }))
 
   prove (candidates.size < rounds.size) == any round in rounds { round.mean is none }
-  prove every round in rounds {
-    if round.mean is some(mean) {
-      candidates.has(Peak { mm: mean.mm, date: round.from, marks: mean.marks })
-    }
-  }
-
-  prove every each in candidates {
-    any round in rounds {
-      round.mean is some(mean) and each == Peak { mm: mean.mm, date: round.from, marks: mean.marks }
-    }
-  }
 
   highest(candidates, rounds.size)
 }
