@@ -39,6 +39,7 @@ season total: 365 mm (PARTIAL: refused stakes are left out)
 | `total` | The sum of the values: `:complete(mm)` if every stake had a pit, `:partial(mm)` if any was refused, or `:with_default(mm, default_mm)` if any got the default |
 | `refused()` | The stakes that got no value |
 | `report()` | The table as text, as above |
+| `winter_summary(span)` | What the snow held on each visit, what it gained or lost, and when it peaked. See below |
 
 Positions are whole metres on one flat grid, such as a UTM zone, and not degrees. Depths and thicknesses are millimetres that fit in 32 bits, a layer is at least 1 mm thick, and densities are 1 to 1000 kg/m³. Check numbers from a file with `Millimetres.of(n)`, `Thickness.of(n)` and `Density.of(n)`, which return none for one that's out of range. Passing such a number unchecked panics in your code. `Pit(…)` fails with `NoLayers` if it's given none.
 
@@ -68,6 +69,45 @@ limits
 
 Don't rely on a `uses` list as a ban. It has to name the function only if the call is in the same module, so `fn main() uses Console` can still get a default through another.
 
+## A winter summary
+The total adds up every reading, so it counts a stake again on each visit. To follow the snow through the winter, ask the season for a summary. **A stake needs exactly the same name and position each time that it's read,** or it's taken for another stake.
+
+```stet
+summary = season.winter_summary(2)  // A round takes the readings up to 2 days after its first.
+Console.print(summary.report())
+```
+
+Here A2 was missed in March, and A1 got the default:
+
+```text
+from        to          stakes  mean mm  change mm  note
+2027-01-05  2027-01-06     2/2      120          -
+2027-02-08  2027-02-08     2/2      315       +195
+2027-03-08  2027-03-08     1/2      540        +90  mean PARTIAL DEFAULT, change PARTIAL DEFAULT
+2027-04-06  2027-04-06     2/2      300       -140  change PARTIAL DEFAULT
+peak: 540 mm in the round from 2027-03-08 (PARTIAL DEFAULT)
+
+stake  east m  north m  peak mm  date        note
+A1         10        0      540  2027-03-08  DEFAULT
+A2        100        0      200  2027-04-06  PARTIAL
+```
+
+| A summary's | What it is |
+|-|-|
+| `rounds` | In date order. A round has `from` and `to`, the dates of its first and last readings, `stakes_with_value`, a `mean` and a `change` |
+| `rounds[i].mean`, `rounds[i].change` | `mm` and `marks` |
+| `peak` | The highest mean: `mm`, its round's first `date`, and `marks` |
+| `stakes` | In the order that they first appear. A stake has its `name`, its `position` and a `peak`: its highest value's `mm` and `date`, and `marks` |
+| `report()` | The summary as text, as above. Names are shown as in the season's report |
+
+- The span is a whole number of days, 0 or more. Check one from a file with `Days.of(n)`.
+- The first round starts on the earliest reading's date, and takes every reading up to the span's number of days later, inclusive. The next starts with the earliest reading left over. Refused readings count here, and readings may come in any order.
+- A stake's value in a round is the water of its latest reading there that wasn't refused. Of two on one date, the later in the list counts, as a correction.
+- A mean is rounded half up. A change is the mean gain since the round just before, over only the stakes that have a value in both, and its halves round away from zero. The earliest of equal peaks wins.
+- A figure with no value to work from is none, and has no marks. The text shows it as "-", or as "peak: none". A stake whose readings were all refused is still listed, with the note `REFUSED`.
+- `marks.is_partial`, shown as `PARTIAL`, means that a value is lacking, whether the stake was refused or not read. For a mean, any of the season's stakes lacks one in that round, for a change in either round, and for the winter's peak in any round. For a stake's peak, that stake lacks one in some round.
+- `marks.has_default`, shown as `DEFAULT`, means that a value that the figure uses rests on the default. A peak uses every value that it was chosen among.
+
 ## What's proved
 For every survey:
 - Each stake gets one row, in order. Its pit and its water equivalent follow the first four rules above.
@@ -77,23 +117,29 @@ For every survey:
 - Reordering the pits changes no stake's water, unless two pits are equally near it and have the same date.
 - The water is never deeper than the snow, and deeper or denser snow never holds less.
 - The report's table has a line for each stake, in order, with its name, date, depth, density, water and source, and long names are cut as above. The source is `DEFAULT` exactly where the default was used, and `REFUSED` exactly where the stake was refused. The total follows, marked `PARTIAL` exactly when it's partial, and `DEFAULT`, with that sum, exactly when it includes a default.
+- A winter summary's stakes, rounds, figures and marks follow the rules above, for any span.
+- A missed stake never looks like snowfall or melt: if no stake's value differs from one round to the next, the change is 0 or absent.
+- A figure of the summary with no mark rests on pits alone, and lacks no value.
+- A mean lies between its round's least and greatest values, and no mean is above the winter's peak.
+- The summary's text has a line for each round and each stake, in order, and one for the winter's peak. Each shows its figures with their own marks.
 - The package's calls end, and don't overflow or panic, given enough memory.
 
 The compiler also checks that an importer can reach the water formula, or the function that makes a season, only through `convert` and `convert_with_default_density`.
 
 ## Where the proofs stop
-- The report is proved up to the cells that it gives the standard library's `unicode.format_table`, and to print all that comes back, with nothing added but direction marks. The layout itself, and where those marks go, are only tested.
+- The report and the summary's text are proved up to the cells that they give the standard library's `unicode.format_table`, and to print all that comes back, with nothing added but direction marks. The summary leaves off the last newline. The layout itself, and where those marks go, are only tested.
 - The proofs rely on the standard library to count days, and to write dates and numbers.
 - They take your survey as true. A pit that you invent counts like one that was dug, and no ban sees it.
 
 ## What's checked at run time
-The ranges of depths, thicknesses and densities are checked where your code makes those values, unless the compiler can prove that they fit.
+The ranges of depths, thicknesses, densities and spans are checked where your code makes those values, unless the compiler can prove that they fit.
 
 ## What's only tested
-- The report's finished text: that no name can add a line or displace a mark. Generated surveys are compared with a plain version, word by word.
-- That each cell is shown under its heading, whether a viewer takes the line as left-to-right or guesses. Generated names go through a small model of a viewer, with widths as a terminal counts them. Where FriBidi is installed, it checks the order for each character of Unicode's first two planes.
-- That the ranges of depths, thicknesses and densities are the ones given above.
+- The finished text of the report and of the summary: that no name can add a line or displace a mark. Generated surveys are compared with a plain version, word by word.
+- That each cell is shown under its heading, whether a viewer takes the line as left-to-right or guesses. Generated names go through a small model of a viewer, with widths as a terminal counts them. Where FriBidi is installed, it checks the report's order for each character of Unicode's first two planes.
+- That the ranges of depths, thicknesses, densities and spans are the ones given above.
 - That a program doesn't build if its limits ban the default and it asks for one, in main's module, in another, or through a package.
 - That the package offers no function but those on this page, and no field or parameter that you can leave out, so nothing else could guess a density, a depth or a limit.
 - That 5,000 stakes make a report of under 2 MB, though one of them and their pit have names of 100,000 letters.
 - That a survey of 200,000 stakes and 200 pits is converted. Every stake is compared with every pit, so the time grows with their product.
+- That 500,000 readings are summarized, as data and as text, whether they make few or many stakes and rounds. The test prints the times, which were at most about 3 s, and sets no limit on them.
