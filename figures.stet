@@ -54,7 +54,7 @@ fn change_between(before: Values, after: Values, stake_count: Size) -> Figure? {
 
 // Halves round away from zero, so that melt and snowfall round alike.
 fn rounded_mean(sum: i128, count: Size) -> Int {
-  proved require count > 0, -0xffff_ffff * count <= sum <= 0xffff_ffff * count
+  require count > 0, -0xffff_ffff * count <= sum <= 0xffff_ffff * count
 
   claim is_rounded_away_from_zero(result, sum, count)
 
