@@ -37,6 +37,7 @@ fn sites_in(rows: [Row]) -> List<Site> {
 }
 
 fn periods_in(rows: [Row], span: Days) -> List<Period> {
+  claim result.is_empty() == rows.is_empty()
   claim are_the_rounds(result, rows, span)
 
   var dates = rows.map(row => row.stake.date)
@@ -65,8 +66,10 @@ fn periods_in(rows: [Row], span: Days) -> List<Period> {
 // Gives the values of each period. A round holds only the stakes that have one, since a table of
 // every stake in every round could be far larger than the season.
 fn values_by_round(rows: [Row], periods: [Period]) -> List<Values> {
+  require periods.is_empty() == rows.is_empty()
   proved require are_in_order(periods), are_all_within(rows, periods)
 
+  claim result.size == periods.size
   claim are_the_values(result, rows, periods)
 
   var rounds = List.filled_by(periods.size, _ => Values())
@@ -76,7 +79,10 @@ fn values_by_round(rows: [Row], periods: [Period]) -> List<Values> {
     value = row.value else continue
     date = row.stake.date
     site = site_of(row)
-    edit values = rounds[periods.partition_point(each => each.to.day_number() < date.day_number())]
+
+    // A round's index is the number of rounds after the first that have started by this date.
+    index = periods[1..].partition_point(each => each.from.day_number() <= date.day_number())
+    edit values = rounds[index]
 
     // A second reading on the same date is a correction, so it replaces the first.
     if values.get(site) is some(held) and held.date.day_number() > date.day_number() { continue }

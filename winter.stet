@@ -57,6 +57,9 @@ pub fn Season.winter_summary(self, span: Days) -> WinterSummary {
   periods = periods_in(@rows, span)
   values = values_by_round(@rows, periods)
   prove every each in values { (each.size < sites.size) == lacks_a_value(each, sites) } by {
+    // These two meet the third's requirements, which are otherwise slow to prove.
+    no_stake_is_listed_twice(sites, @rows)
+    each_value_is_of_a_listed_stake(values, @rows, periods, sites)
     a_short_round_lacks_a_value(each, sites)
   }
 

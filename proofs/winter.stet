@@ -2,6 +2,25 @@
 
 part of snowpack
 
+proof fn no_stake_is_listed_twice(sites: [Site], rows: [Row]) {
+  require are_the_stakes(sites, rows)
+
+  claim sites.all_distinct(site => site)
+}
+
+proof fn each_value_is_of_a_listed_stake(
+  values: [Values],
+  rows: [Row],
+  periods: [Period],
+  sites: [Site],
+) {
+  require are_the_values(values, rows, periods), are_the_stakes(sites, rows)
+
+  claim every each in values {
+    every site, _ in each { sites.has(site) }
+  }
+}
+
 // The code only counts a round's values, and doesn't look for the stakes that lack one.
 proof fn a_short_round_lacks_a_value(values: Values, sites: [Site]) {
   require sites.all_distinct(site => site)

@@ -105,3 +105,22 @@ if stet check > refusal 2>&1; then
   exit 1
 fi
 grep "^src/main.stet:.*missing-uses.*convert_with_default_density" refusal
+
+# A package that asks for a winter summary can be added to a program. There, stet has to prove the
+# summary's guards with little help from its claims.
+new_project
+library=$PWD
+cat > helper.stet <<END
+pub module
+import survey/snowpack { Limits }
+
+pub fn text() -> Text {
+  snowpack.convert([], [], Limits { max_distance_m: 250, max_days: 3 }).winter_summary(2).report()
+}
+END
+new_project
+stet add "$library" other/helper
+mkdir src
+printf 'import other/helper\n\nfn main() { Console.print(helper.text()) }\n' > src/main.stet
+stet build
+tmp/main | grep -x "peak: none"
