@@ -1,10 +1,11 @@
 # Notes
 
 ## Open questions about the spec
-None.
+- **Should a named pit count when it's too far away, or too many days apart?** The ticket that added names says that a reading takes its density from the pit that it names, and doesn't mention the limits. SPEC.md and rule 1 forbid a pit outside them, so they win. If no pit of that name qualifies, the reading is converted as if it gave none. If it then gets another pit, its line ends with "(not the named pit)".
+- **May a program that takes a `Stake` apart field by field need one edit?** That ticket asks that programs still build unchanged, and that each row keeps the name. Keeping it takes a new field, and Stet refuses a pattern such as `Stake { name, position, date, depth_mm }` until it lists that field or ends with `..`. Code that makes stakes or reads their fields builds as it is.
 
 ## What must always hold
-1. A stake never gets its density from a pit that's too far away or too many days apart.
+1. A stake never gets its density from a pit that's too far away or too many days apart, even if its reading names that pit.
 2. No density is guessed unless I asked for a default through the one marked function, and even then a qualifying pit is always used first.
 3. Every value that rests on the default is flagged, in the rows and in the report, and so is a total that includes one, even if it's worth 0 mm.
 4. A water equivalent is depth times density divided by 1000, rounded half up, and is never deeper than the snow.
@@ -16,11 +17,18 @@ None.
 10. A missed stake never looks like snowfall or melt: if no stake's value differs from one round to the next, the change is 0 or absent.
 11. A figure of the winter summary with no mark rests on pits alone, and lacks no value.
 12. A mean lies between its round's least and greatest values, and no mean is above the winter's peak.
+13. A reading that names no pit gets its pit by place and date alone, so it has the same water, from the same source, as before pits could be named.
+14. Naming a pit for one reading changes no other reading's row.
 
 ## Other rules
 - A pit's density is the mean of the whole pit, however deep the stake is, and it's rounded before it's used. So at 300.5 kg/m³, 500 mm of snow gives 151 mm, and not 150.
 - A layer has its pit's date, so a site that's dug again is another pit.
 - Of two pits that are equally near and equally close in date, the one dug earlier is used, since the later one may hold snow that hadn't yet fallen.
+- A reading that names a pit gets the best qualifying pit of that name, in the usual order, even if another is nearer or closer in date.
+- A pit's name is compared whole, as it was given, and not as the report shows it. The empty name is a name like any other.
+- A name holds for its one reading, and isn't carried over to the stake's later ones.
+- A line ends with " (not the named pit)" only if its reading gave a name and got a pit with another. A DEFAULT or REFUSED line never does.
+- The name of a pit has no part in which readings are one stake in the winter summary, and brings no mark there.
 - A refused stake leaves the other values standing.
 - A stake that's read twice counts twice in the season total.
 - Whether a pit was really dug is the importer's business.
