@@ -5,7 +5,8 @@ set -e
 # The claims only cover what's there, from the values that it's given. A new function, or a type's
 # `text`, could guess a density by its own arithmetic. A default for a field or a parameter, such as
 # a layer's density, would pass for a measurement. So before you change this list, make sure that no
-# stake can get a value that nobody measured or asked for (NOTES.md, rule 2).
+# stake can get a value that nobody measured or asked for (NOTES.md, rule 2). A stake's
+# `pit_name` may be left out, since it only chooses among the pits that qualify.
 
 package=$PWD
 work=$(mktemp -d)
@@ -34,7 +35,7 @@ pub data PitUsed { index: Size, name: Text, date: Date }
 pub data Position { east_m: i32, north_m: i32 }
 pub data Round { from: Date, to: Date, stakes_with_value: Size, mean: Figure?, change: Figure? }
 pub data Row { stake: Stake, value: Value? }
-pub data Stake { name: Text, position: Position, date: Date, depth_mm: Millimetres }
+pub data Stake { name: Text, position: Position, date: Date, depth_mm: Millimetres, pit_name: Text? = none }
 pub data StakeSummary { name: Text, position: Position, peak: Peak? }
 pub data Value { water_mm: Millimetres, density: Density, source: Source }
 pub fn Pit.new(name: Str, position: Position, date: Date, layers: [Layer]) -> Pit fails NoLayers

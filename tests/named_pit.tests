@@ -1,0 +1,112 @@
+// Readings that name their pit, on a line from a meadow into a forest.
+import snowpack { Density, Layer, Limits, Pit, Position, Row, Season, Stake }
+import time { Date }
+
+fn on(day: Str) -> Date { Date.parse("2027-{day}") else panic("2027 has no {day}") }
+
+fn at(east_m: i32) -> Position { Position { east_m, north_m: 0 } }
+
+fn pit(name: Str, east_m: i32, day: Str, density: Density) -> Pit {
+  Pit(name, at(east_m), on(day), [Layer { thickness_mm: 1000, density }])
+}
+
+fn meadow() -> Pit { pit("meadow", 0, "01-05", 340) }
+
+fn forest() -> Pit { pit("forest", 200, "01-05", 260) }
+
+fn f1(take pit_name: Text?) -> Stake {
+  Stake { name: "F1", position: at(60), date: on("01-05"), depth_mm: 1200, pit_name }
+}
+
+fn m1() -> Stake {
+  Stake { name: "M1", position: at(10), date: on("01-05"), depth_mm: 1000 }
+}
+
+fn season_of(stakes: [Stake], pits: [Pit], default: Density? = none) -> Season {
+  limits = Limits { max_distance_m: 250, max_days: 3 }
+  density = default else return snowpack.convert(stakes, pits, limits)
+  snowpack.convert_with_default_density(stakes, pits, limits, density)
+}
+
+fn any_default() -> Density? { each(none, 300) }
+
+fn water_in(row: Row) -> Text {
+  value = row.value else return "refused"
+  match value.source {
+    :pit(used) => "{value.water_mm} from {used.name} of {used.date}"
+    :default => "{value.water_mm} by default"
+  }
+}
+
+// What F1 gets if it names the forest.
+fn forest_water(pits: [Pit], default: Density?) -> Text {
+  water_in(season_of([f1("forest")], pits, default).rows[0])
+}
+
+test "a reading gets the pit that it names, though another is nearer" {
+  expect season_of([f1("forest"), m1()], [meadow(), forest()], any_default()).report() == """
+    stake  date        depth mm  kg/m³  water mm  source
+    F1     2027-01-05      1200    260       312  pit forest of 2027-01-05
+    M1     2027-01-05      1000    340       340  pit meadow of 2027-01-05
+    season total: 652 mm
+    """
+}
+
+test "a reading that names no pit gets the nearest" {
+  season = season_of([f1(none), m1()], [meadow(), forest()], any_default())
+  expect water_in(season.rows[0]) == "408 from meadow of 2027-01-05"
+  expect season.total == :complete(748)
+}
+
+test "the named pit wins though another is both nearer and closer in date" {
+  expect forest_water([meadow(), pit("forest", 200, "01-07", 260)], any_default())
+    == "312 from forest of 2027-01-07"
+}
+
+test "pits that share the name are chosen among in the usual order, however they're listed" {
+  var left: List<Pit> = [
+    meadow(),
+    pit("forest", 200, "01-03", 250),
+    pit("forest", 200, "01-04", 260),
+    pit("forest", 200, "01-06", 280),
+  ]
+
+  var pits = List<Pit>()
+  while not left.is_empty() { pits.push(left.remove(each(0..left.size))) }
+  expect forest_water(pits, none) == "312 from forest of 2027-01-04"
+
+  pits.insert(each(0..=4), pit("forest", 150, "01-08", 270))
+  expect forest_water(pits, none) == "324 from forest of 2027-01-08"
+}
+
+test "a name that no pit has changes no value, and stays in its row" {
+  name: Text = each("Forest", "forest ", "fores", "")
+  season = season_of([f1(name), m1()], [meadow(), forest()], any_default())
+  expect water_in(season.rows[0]) == "408 from meadow of 2027-01-05"
+  expect season.rows[0].stake.pit_name == name
+  expect season.total == :complete(748)
+}
+
+test "a named pit counts up to each limit" {
+  (east_m, day) = each((310, "01-05"), (200, "01-02"), (200, "01-08"))
+  expect forest_water([meadow(), pit("forest", i32(east_m), day, 260)], any_default())
+    == "312 from forest of 2027-{day}"
+}
+
+test "a named pit that's outside a limit is never used" {
+  (east_m, day) = each((311, "01-05"), (200, "01-01"), (200, "01-09"))
+  outside = pit("forest", i32(east_m), day, 260)
+  expect forest_water([meadow(), outside], any_default()) == "408 from meadow of 2027-01-05"
+  expect forest_water([outside], none) == "refused"
+  expect forest_water([outside], 300) == "360 by default"
+}
+
+test "a nearer pit of the name that's too old doesn't hide one that qualifies" {
+  expect forest_water([pit("forest", 60, "01-01", 200), meadow(), forest()], any_default())
+    == "312 from forest of 2027-01-05"
+}
+
+test "a pit with an empty name is preferred only by a reading that gives that name" {
+  season = season_of([f1(""), f1(none)], [meadow(), pit("", 200, "01-05", 260)])
+  expect season.rows.map(row => row.value?.water_mm) == [312, 408]
+}
