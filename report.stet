@@ -47,15 +47,23 @@ fn cells_of(row: Row) -> List<Text> {
   claim result[5].starts_with("DEFAULT") == (row.value?.source is some(:default))
   claim result[5].starts_with("REFUSED") == (row.value is none)
 
-  // No name can swell the report. The longest cell is a pit's 60 code points and the 18 around
-  // them.
+  // A misspelt name doesn't pass unseen, and no pit's name can fake the note or hide it.
+  spec missed_its_pit =
+    row.value?.source is some(:pit(used)) and names_another_pit(row.stake, used.name)
+
+  claim result[5].ends_with(" (not the named pit)") == missed_its_pit
+
+  // No name can swell the report. The longest cell is a pit's 60 code points, the 18 around them
+  // and the note's 20.
   claim result[0].char_count() <= 60
-  claim result[5].char_count() <= 78
+  claim result[5].char_count() <= if missed_its_pit { 98 } else { 78 }
 
   stake = row.stake
   cells: List<Text> = [shortened(stake.name), "{stake.date}", "{stake.depth_mm}"]
   value = row.value else return cells + ["-", "-", "REFUSED: no qualifying pit"]
   source: Text = match value.source {
+    :pit(used) if stake.pit_name is some(wanted) and wanted != used.name =>
+      "pit {shortened(used.name)} of {used.date} (not the named pit)"
     :pit(used) => "pit {shortened(used.name)} of {used.date}"
     :default => "DEFAULT"
   }
@@ -93,6 +101,8 @@ spec fn shows(cells: [Text], row: Row) -> Bool {
     and cells[2] == "{row.stake.depth_mm}"
     and if row.value is some(value) {
       cells[3] == "{value.density}" and cells[4] == "{value.water_mm}" and match value.source {
+        :pit(used) if names_another_pit(row.stake, used.name) =>
+          cells[5] == "pit {shortened(used.name)} of {used.date} (not the named pit)"
         :pit(used) => cells[5] == "pit {shortened(used.name)} of {used.date}"
         :default => cells[5] == "DEFAULT"
       }

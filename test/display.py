@@ -20,9 +20,10 @@ fribidi = ctypes.CDLL(library)
 LEFT_TO_RIGHT, GUESSING = 0x110, 0x40
 MARK = "\u200e"
 MIDDLE = "  2027-01-05      1215    300       365  pit "
-END = " of 2027-01-05"
+ENDS = " of 2027-01-05", " of 2027-01-05 (not the named pit)"
 
-# Prints one stake's line for each line of its input, with that name on the stake and on its pit.
+# Prints two lines of a report for each line of its input, with that name on the stake and on its
+# pit. In the second, the reading names another pit.
 PROGRAM = """
 import io
 import survey/snowpack { Layer, Limits, Pit, Position, Stake }
@@ -34,8 +35,9 @@ fn main() {
   for name in io.read_stdin().utf8_lossy().split('\\n') {
     pit = Pit(name, position, date, [Layer { thickness_mm: 1, density: 300 }])
     stake = Stake { name, position, date, depth_mm: 1215 }
-    season = snowpack.convert([stake], [pit], Limits { max_distance_m: 0, max_days: 0 })
-    Console.print(season.report().lines()[1])
+    stakes = [stake, Stake { ..stake, pit_name: "another" }]
+    report = snowpack.convert(stakes, [pit], Limits { max_distance_m: 0, max_days: 0 }).report()
+    for line in report.lines()[1..3] { Console.print(line) }
   }
 }
 """
@@ -68,12 +70,14 @@ singles = [chr(code) for code in range(0x20000) if code != 10 and not 0xD800 <= 
 mixes = ["".join(mix) for mix in itertools.product("a7 ()\u05d0\u0632\u0663\u0301\u200d", repeat=4)]
 names = singles + mixes
 lines = lines_for(names)
-assert len(lines) == len(names)
+assert len(lines) == len(names) * len(ENDS)
 
-for name, line in zip(names, lines):
+for (name, end), line in zip(itertools.product(names, ENDS), lines):
+    assert line.endswith(end)
+
     # All but the two names has to be shown where it's stored.
     middle = line.index(MIDDLE)
-    fixed = [*range(middle, middle + len(MIDDLE)), *range(len(line) - len(END), len(line))]
+    fixed = [*range(middle, middle + len(MIDDLE)), *range(len(line) - len(end), len(line))]
     for direction in LEFT_TO_RIGHT, GUESSING:
         order = order_of(line, direction)
         assert all(order[at] == at for at in fixed), f"the name {name!a} moves a cell"

@@ -110,3 +110,57 @@ test "a pit with an empty name is preferred only by a reading that gives that na
   season = season_of([f1(""), f1(none)], [meadow(), pit("", 200, "01-05", 260)])
   expect season.rows.map(row => row.value?.water_mm) == [312, 408]
 }
+
+// The last cell of each stake's line.
+fn sources_in(season: Season) -> List<Text> {
+  season.report().lines()[1..=season.rows.size].map(line => line.words().list()[5..].join(" "))
+}
+
+test "a misspelt name shows in the report, on its own line only" {
+  expect season_of([f1("Forest"), m1()], [meadow(), forest()], any_default()).report() == """
+    stake  date        depth mm  kg/m³  water mm  source
+    F1     2027-01-05      1200    340       408  pit meadow of 2027-01-05 (not the named pit)
+    M1     2027-01-05      1000    340       340  pit meadow of 2027-01-05
+    season total: 748 mm
+    """
+}
+
+test "naming the pit that would be used anyway changes nothing in the report" {
+  pits = [meadow(), forest()]
+  season = season_of([f1("meadow"), m1()], pits)
+  expect sources_in(season)[0] == "pit meadow of 2027-01-05" and season.total == :complete(748)
+  expect season.report() == season_of([f1(none), m1()], pits).report()
+}
+
+test "the report shows when the named pit was outside a limit" {
+  outside = each(pit("forest", 311, "01-05", 260), pit("forest", 200, "01-09", 260))
+  expect sources_in(season_of([f1("forest")], [meadow(), outside], any_default()))
+    == ["pit meadow of 2027-01-05 (not the named pit)"]
+}
+
+test "a reading that got no pit at all has no note about its name" {
+  r1 = Stake { name: "R1", position: at(900), date: on("01-05"), depth_mm: 1000, pit_name: "ridge" }
+  stakes = [f1("forest"), m1(), r1]
+
+  strict = season_of(stakes, [meadow(), forest()])
+  expect sources_in(strict)[2] == "REFUSED: no qualifying pit" and strict.total == :partial(652)
+  expect strict.refused() == [r1]
+
+  lenient = season_of(stakes, [meadow(), forest()], 300)
+  expect water_in(lenient.rows[2]) == "300 by default" and sources_in(lenient)[2] == "DEFAULT"
+  expect lenient.total == :with_default(952, 300) and lenient.rows[2].stake == r1
+}
+
+test "names that the report shows alike are still told apart" {
+  long = "é".repeat(60)
+  (start, endings, shown) =
+    each((long, ["1", "2", "3"], "é".repeat(59) + "…"), ("P", ["\n", "\r", "\t"], "P\u{fffd}"))
+
+  names = endings.map(ending => "{start}{ending}")
+  pits = [pit(names[0], 0, "01-05", 340), pit(names[1], 200, "01-05", 260)]
+  season = season_of([f1(names[1]), f1(names[2])], pits)
+  expect season.rows.map(row => row.value?.water_mm) == [312, 408]
+  expect season.rows.map(row => row.stake.pit_name) == [names[1], names[2]]
+  expect sources_in(season)
+    == ["pit {shown} of 2027-01-05", "pit {shown} of 2027-01-05 (not the named pit)"]
+}

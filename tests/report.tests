@@ -92,8 +92,8 @@ test "the viewer reorders a line as Unicode says" {
   expect displayed("{cedar} 2027-01-05", :left_to_right) == "05-01-2027 {reversed(cedar)}"
 }
 
-// README.md's example, with other names.
-fn example(first: Str, second: Str, pit_name: Str) -> Season {
+// README.md's example, with other names. `wanted` is the pit that the first stake names.
+fn example(first: Str, second: Str, pit_name: Str, wanted: Text? = none) -> Season {
   date = Date { year: 2027, month: 1, day: 5 }
   pit = Pit(pit_name, Position { east_m: 0, north_m: 0 }, date, [
     Layer { thickness_mm: 300, density: 180 },
@@ -101,7 +101,13 @@ fn example(first: Str, second: Str, pit_name: Str) -> Season {
   ])
 
   stakes = [
-    Stake { name: first, position: Position { east_m: 30, north_m: 40 }, date, depth_mm: 1215 },
+    Stake {
+      name: first,
+      position: Position { east_m: 30, north_m: 40 },
+      date,
+      depth_mm: 1215,
+      pit_name: wanted,
+    },
     Stake { name: second, position: Position { east_m: 900, north_m: 0 }, date, depth_mm: 980 },
   ]
 
@@ -190,6 +196,18 @@ test "whatever the names, each cell is shown under its heading" (
       expect pieces.any(piece => piece.is_right_to_left)
     }
   }
+}
+
+test "whatever the names, the note on a pit that wasn't named is shown last on its line" (
+  first: Name,
+  pit: Name,
+  viewer: Viewer,
+) {
+  unnamed = example(text_of(first), "A2", text_of(pit)).report()
+  misspelt = example(text_of(first), "A2", text_of(pit), "{text_of(pit)}x").report()
+  var expected = unnamed.lines().map(line => displayed(line, viewer))
+  expected[1].add(" (not the named pit)")
+  expect misspelt.lines().map(line => displayed(line, viewer)) == expected
 }
 
 test "a name of 60 code points is shown whole, and a longer one is cut" {
