@@ -5,10 +5,17 @@ import time { Date }
 // The world is small, so that ties and pits that are exactly at a limit are common.
 type Small = Int where 0 <= it <= 5
 
+// Few names, so that pits often share one, and a reading's often fits no pit.
+table Label | word: Str {
+  lower     | "p"
+  upper     | "P"
+  longer    | "PP"
+}
+
 data Spot { east: Small, north: Small, day: Small }
-data Reading { spot: Spot, depth: u16 }
+data Reading { spot: Spot, depth: u16, wanted: Label? }
 data Slab { thickness: u8, density: Density }
-data Dig { spot: Spot, top: Slab, below: List<Slab> }
+data Dig { label: Label, spot: Spot, top: Slab, below: List<Slab> }
 data Reach { distance: Small, days: Small }
 
 // A row's pit, if it has one, then its density and its water.
@@ -30,6 +37,9 @@ fn model(reading: Reading, digs: [Dig], reach: Reach, default: Density?) -> Answ
       candidates.push((distance, days, is_after, index))
     }
   }
+
+  named = candidates.filter(each => reading.wanted == digs[each.3].label)
+  if not named.is_empty() { candidates = named }
 
   best = candidates.min_by(each => each) else {
     density = try default
@@ -64,7 +74,7 @@ fn pit_of(dig: Dig) -> snowpack.Pit {
     density: slab.density,
   })
 
-  snowpack.Pit("P", position_of(dig.spot), date_of(dig.spot), layers)
+  snowpack.Pit(dig.label.word, position_of(dig.spot), date_of(dig.spot), layers)
 }
 
 fn stake_of(reading: Reading) -> Stake {
@@ -73,6 +83,7 @@ fn stake_of(reading: Reading) -> Stake {
     position: position_of(reading.spot),
     date: date_of(reading.spot),
     depth_mm: reading.depth,
+    pit_name: reading.wanted?.word,
   }
 }
 
@@ -126,7 +137,14 @@ fn line_for(reading: Reading, answer: Answer?, digs: [Dig]) -> Text {
   start = "S {date_of(reading.spot)} {reading.depth}"
   (pit, density, water) = answer else return "{start} - - REFUSED: no qualifying pit"
   index = pit else return "{start} {density} {water} DEFAULT"
-  "{start} {density} {water} pit P of {date_of(digs[index].spot)}"
+  dig = digs[index]
+  note = if reading.wanted is none or reading.wanted == dig.label {
+    ""
+  } else {
+    " (not the named pit)"
+  }
+
+  "{start} {density} {water} pit {dig.label.word} of {date_of(dig.spot)}{note}"
 }
 
 test "the report's text agrees with the plain version" (
