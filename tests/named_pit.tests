@@ -1,5 +1,5 @@
 // Readings that name their pit, on a line from a meadow into a forest.
-import snowpack { Density, Layer, Limits, Pit, Position, Row, Season, Stake }
+import snowpack { Density, Layer, Limits, Pit, Position, Row, Season, Stake, WinterSummary }
 import time { Date }
 
 fn on(day: Str) -> Date { Date.parse("2027-{day}") else panic("2027 has no {day}") }
@@ -163,4 +163,33 @@ test "names that the report shows alike are still told apart" {
   expect season.rows.map(row => row.stake.pit_name) == [names[1], names[2]]
   expect sources_in(season)
     == ["pit {shown} of 2027-01-05", "pit {shown} of 2027-01-05 (not the named pit)"]
+}
+
+// The meadow is dug again in February, when neither reading names a pit.
+fn winter_with(take pit_name: Text?) -> WinterSummary {
+  stakes = [
+    f1(pit_name),
+    m1(),
+    Stake { ..f1(none), date: on("02-08"), depth_mm: 1500 },
+    Stake { ..m1(), date: on("02-08"), depth_mm: 1300 },
+  ]
+
+  season_of(stakes, [meadow(), forest(), pit("meadow", 0, "02-08", 380)]).winter_summary(2)
+}
+
+test "a stake that names a pit on one visit is still one stake in the winter summary" {
+  expect winter_with("forest").report() == """
+    from        to          stakes  mean mm  change mm  note
+    2027-01-05  2027-01-05     2/2      326          -
+    2027-02-08  2027-02-08     2/2      532       +206
+    peak: 532 mm in the round from 2027-02-08
+
+    stake  east m  north m  peak mm  date        note
+    F1         60        0      570  2027-02-08
+    M1         10        0      494  2027-02-08
+    """
+}
+
+test "a misspelt name brings no mark in the winter summary" {
+  expect winter_with("Forest") == winter_with(none)
 }

@@ -16,7 +16,14 @@ table Post | label: Str | east_m: i32 | north_m: i32 {
   remote   | "A"        | -900        | 0
 }
 
-data Visit { post: Post, day: Day, depth_mm: Depth }
+// The pit that a reading names. Every pit is called "P".
+table Wanted | pit_name: Str? {
+  unnamed    | none
+  right      | "P"
+  misspelt   | "p"
+}
+
+data Visit { post: Post, day: Day, depth_mm: Depth, wanted: Wanted = :unnamed }
 
 fn date_of(day: Day) -> Date {
   Date { year: 2026, month: 12, day: 29 }.plus_days(day) else panic("that's a date")
@@ -29,6 +36,7 @@ fn season_of(visits: [Visit], default: Density?) -> Season {
     position: Position { east_m: visit.post.east_m, north_m: visit.post.north_m },
     date: date_of(visit.day),
     depth_mm: visit.depth_mm,
+    pit_name: visit.wanted.pit_name,
   })
 
   layers = [Layer { thickness_mm: 1, density: 1000 }]
