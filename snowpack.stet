@@ -12,6 +12,7 @@ must terminate
 part water
 part pit
 part choice
+part naming
 part season
 part report
 part direction
