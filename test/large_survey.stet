@@ -1,4 +1,5 @@
-// Converts a survey far larger than any that's walked, whose total doesn't fit in 32 bits.
+// Converts a survey far larger than any that's walked, whose total doesn't fit in 32 bits. Then
+// does it again with a pit's name on every reading.
 import snowpack { Layer, Limits, Pit, Position, Stake }
 import time { Date }
 
@@ -21,8 +22,21 @@ fn main() -> u8 {
   })
 
   // Every pit qualifies for every stake, which is the most work that the choice can be.
-  season = snowpack.convert(stakes, pits, Limits { max_distance_m: 1_000_000, max_days: 0 })
+  limits = Limits { max_distance_m: 1_000_000, max_days: 0 }
+  season = snowpack.convert(stakes, pits, limits)
   lines = season.report().lines().size
   Console.print("{season.total} in {lines} lines")
-  if season.total == :complete(30_001 * stake_count) and lines == stake_count + 2 { 0 } else { 1 }
+  if season.total != :complete(30_001 * stake_count) or lines != stake_count + 2 { return 1 }
+
+  // Half of these names are no pit's.
+  named =
+    List.filled_by(stake_count, n => Stake { ..stakes[n], pit_name: "P{n % (2 * pit_count)}" })
+  report = snowpack.convert(named, pits, limits).report()
+  missed = report.lines().count(line => line.ends_with(" (not the named pit)"))
+  Console.print("{missed} readings didn't get the pit that they named")
+  if missed == stake_count / 2 and report.ends_with("\nseason total: {season.total}") {
+    0
+  } else {
+    1
+  }
 }
