@@ -45,11 +45,40 @@ Positions are whole metres on one flat grid, such as a UTM zone, and not degrees
 
 ## The rules
 - A pit qualifies if it's within `max_distance_m` in a straight line, and within `max_days` before or after the stake. Exactly at a limit counts.
-- Of those, the nearest is used, then the closest in date, then the one dug earlier. The order of the list decides only between pits that are equally near and have the same date.
+- Of those, one that the reading names is used, then the nearest, then the closest in date, then the one dug earlier. The order of the list decides only between pits that are equally near and have the same date.
 - A pit's density is the mean of its layers, weighted by thickness and rounded half up to a whole kg/m³.
 - Water equivalent is depth × density / 1000, rounded half up to a whole millimetre.
 - The report shows a stake's or a pit's name whole if it has 60 code points or fewer, and otherwise its first 59 and "…". The rows keep every name as it was given.
 - In the report, a stake's name in a right-to-left script, such as Hebrew or Arabic, has an invisible left-to-right mark (U+200E) on each side, so that the line's cells stay under their headings. No other line has one.
+
+## Naming a pit
+The nearest pit isn't always the one whose snow is like the stake's. Give a reading a `pit_name` to say which pit stands for it, with or without a default. Here both stakes are nearer to the meadow, and F2's name is misspelt:
+
+```stet
+pits = [
+  Pit("meadow", Position { east_m: 0, north_m: 0 }, date, [Layer { thickness_mm: 900, density: 340 }]),
+  Pit("forest", Position { east_m: 200, north_m: 0 }, date, [Layer { thickness_mm: 900, density: 260 }]),
+]
+
+stakes = [
+  Stake { name: "F1", position: Position { east_m: 60, north_m: 0 }, date, depth_mm: 1200, pit_name: "forest" },
+  Stake { name: "F2", position: Position { east_m: 70, north_m: 0 }, date, depth_mm: 1200, pit_name: "Forest" },
+]
+
+Console.print(snowpack.convert(stakes, pits, Limits { max_distance_m: 250, max_days: 3 }).report())
+```
+```text
+stake  date        depth mm  kg/m³  water mm  source
+F1     2027-01-05      1200    260       312  pit forest of 2027-01-05
+F2     2027-01-05      1200    340       408  pit meadow of 2027-01-05 (not the named pit)
+season total: 720 mm
+```
+
+- Names are compared whole and exactly. Among pits that share the name, the usual order decides.
+- **A named pit still has to be within both limits.** If no qualifying pit has the name, the reading is converted as if it gave none.
+- A line ends with "(not the named pit)" if its reading gave a name and got a pit with another. The row keeps the name, as `stake.pit_name`.
+- To name no pit, leave `pit_name` out or pass none. `""` names a pit whose name is empty.
+- A pattern that takes a `Stake` apart has to list `pit_name`, or end with `..`.
 
 ## A default density
 If your pits are sparse, call `snowpack.convert_with_default_density(stakes, pits, limits, 300)` in place of `convert`. Each stake with no qualifying pit then gets 300 kg/m³ and the source `:default`, which the report shows as `DEFAULT`. demo/main.stet makes both calls.
@@ -70,7 +99,7 @@ limits
 Don't rely on a `uses` list as a ban. It has to name the function only if the call is in the same module, so `fn main() uses Console` can still get a default through another.
 
 ## A winter summary
-The total adds up every reading, so it counts a stake again on each visit. To follow the snow through the winter, ask the season for a summary. **A stake needs exactly the same name and position each time that it's read,** or it's taken for another stake.
+The total adds up every reading, so it counts a stake again on each visit. To follow the snow through the winter, ask the season for a summary. **A stake needs exactly the same name and position each time that it's read,** or it's taken for another stake. A reading's `pit_name` has no part in that, and brings no mark.
 
 ```stet
 summary = season.winter_summary(2)  // A round takes the readings up to 2 days after its first.
@@ -111,12 +140,14 @@ A2        100        0      200  2027-04-06  PARTIAL
 ## What's proved
 For every survey:
 - Each stake gets one row, in order. Its pit and its water equivalent follow the first four rules above.
+- A reading gets a pit of the name that it gave exactly when such a pit qualifies. Otherwise it gets the same value as with no name. One that names no pit gets its pit by place and date alone.
+- Naming a pit for one reading changes no other reading's row.
 - `convert` never uses a default. It refuses exactly the stakes that have no qualifying pit, and `refused()` lists those, in order.
 - With a default, every stake gets a value. Exactly those with no qualifying pit are flagged, and they get the density that you gave.
 - The total is the sum of the stake values. It's complete exactly when every stake got its density from a pit, and partial exactly when a stake was refused. Otherwise it's `:with_default`, and also gives the sum of the default rows.
 - Reordering the pits changes no stake's water, unless two pits are equally near it and have the same date.
 - The water is never deeper than the snow, and deeper or denser snow never holds less.
-- The report's table has a line for each stake, in order, with its name, date, depth, density, water and source, and long names are cut as above. The source is `DEFAULT` exactly where the default was used, and `REFUSED` exactly where the stake was refused. The total follows, marked `PARTIAL` exactly when it's partial, and `DEFAULT`, with that sum, exactly when it includes a default.
+- The report's table has a line for each stake, in order, with its name, date, depth, density, water and source, and long names are cut as above. The source is `DEFAULT` exactly where the default was used, and `REFUSED` exactly where the stake was refused. It ends with "(not the named pit)" exactly where a reading gave a name and got a pit with another. The total follows, marked `PARTIAL` exactly when it's partial, and `DEFAULT`, with that sum, exactly when it includes a default.
 - A winter summary's stakes, rounds, figures and marks follow the rules above, for any span.
 - A missed stake never looks like snowfall or melt: if no stake's value differs from one round to the next, the change is 0 or absent.
 - A figure of the summary with no mark rests on pits alone, and lacks no value.
@@ -139,7 +170,7 @@ The ranges of depths, thicknesses, densities and spans are checked where your co
 - That each cell is shown under its heading, whether a viewer takes the line as left-to-right or guesses. Generated names go through a small model of a viewer, with widths as a terminal counts them. Where FriBidi is installed, it checks the report's order for each character of Unicode's first two planes.
 - That the ranges of depths, thicknesses, densities and spans are the ones given above.
 - That a program doesn't build if its limits ban the default and it asks for one, in main's module, in another, or through a package.
-- That the package offers no function but those on this page, and no field or parameter that you can leave out, so nothing else could guess a density, a depth or a limit.
+- That the package offers no function but those on this page, and no field or parameter that you can leave out but `pit_name`, so nothing else could guess a density, a depth or a limit.
 - That 5,000 stakes make a report of under 2 MB, though one of them and their pit have names of 100,000 letters.
-- That a survey of 200,000 stakes and 200 pits is converted. Every stake is compared with every pit, so the time grows with their product.
+- That a survey of 200,000 stakes and 200 pits is converted, with and without pits' names on the readings. Every stake is compared with every pit, so the time grows with their product.
 - That 500,000 readings are summarized, as data and as text, whether they make few or many stakes and rounds. The test prints the times, which were at most about 3 s, and sets no limit on them.
