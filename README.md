@@ -89,7 +89,7 @@ If any stake gets the default, even for 0 mm of water, the total is `:with_defau
 season total: 659 mm (DEFAULT: 294 mm of it rests on the default density)
 ```
 
-`convert_with_default_density` is the only way to get a default, and it's marked as an opt-out. To ban it, put this in your program's package.stet, or add the second line to the `limits` block that's there. `nobody may use other opt-outs` bans it too. Either line covers all of your modules and the packages that they use.
+`convert_with_default_density` is the only way to get a default, and it's marked as an opt-out. To ban it, put this in your program's package.stet, or add the second line to the `limits` block that's there. `nobody may use other opt-outs` bans it too. Either line covers all of your modules and the packages that they use. But if one of those brings its own copy of snowpack under another name, only `other opt-outs` covers that copy.
 
 ```text
 limits
@@ -138,27 +138,36 @@ A2        100        0      200  2027-04-06  PARTIAL
 - `marks.has_default`, shown as `DEFAULT`, means that a value that the figure uses rests on the default. A peak uses every value that it was chosen among.
 
 ## What's proved
-For every survey:
-- Each stake gets one row, in order. Its pit and its water equivalent follow the first four rules above.
-- A reading gets a pit of the name that it gave exactly when such a pit qualifies. Otherwise it gets the same value as with no name. One that names no pit gets its pit by place and date alone.
-- Naming a pit for one reading changes no other reading's row.
-- `convert` never uses a default. It refuses exactly the stakes that have no qualifying pit, and `refused()` lists those, in order.
-- With a default, every stake gets a value. Exactly those with no qualifying pit are flagged, and they get the density that you gave.
-- The total is the sum of the stake values. It's complete exactly when every stake got its density from a pit, and partial exactly when a stake was refused. Otherwise it's `:with_default`, and also gives the sum of the default rows.
-- Reordering the pits changes no stake's water, unless two pits are equally near it and have the same date.
-- The water is never deeper than the snow, and deeper or denser snow never holds less.
-- The report's table has a line for each stake, in order, with its name, date, depth, density, water and source, and long names are cut as above. The source is `DEFAULT` exactly where the default was used, and `REFUSED` exactly where the stake was refused. It ends with "(not the named pit)" exactly where a reading gave a name and got a pit with another. The total follows, marked `PARTIAL` exactly when it's partial, and `DEFAULT`, with that sum, exactly when it includes a default.
-- A winter summary's stakes, rounds, figures and marks follow the rules above, for any span.
-- A missed stake never looks like snowfall or melt: if no stake's value differs from one round to the next, the change is 0 or absent.
-- A figure of the summary with no mark rests on pits alone, and lacks no value.
-- A mean lies between its round's least and greatest values, and no mean is above the winter's peak.
-- The summary's text has a line for each round and each stake, in order, and one for the winter's peak. Each shows its figures with their own marks.
-- The package's calls end, and don't overflow or panic, given enough memory.
+These hold for every survey. A reading is one `Stake` in your list.
 
-The compiler also checks that an importer can reach the water formula, or the function that makes a season, only through `convert` and `convert_with_default_density`.
+**Rows and the total**
+- Each reading gets one row, in order. Its pit and its water follow the first four of [the rules](#the-rules).
+- A reading gets the pit that it names exactly when a pit of that name qualifies. If none does, or it names no pit, it gets its pit by place and date alone.
+- Naming a pit for one reading changes no other reading's row.
+- `convert` never uses a default. It refuses exactly the readings that have no qualifying pit, and `refused()` lists those, in order.
+- With a default, every reading gets a value. Exactly those with no qualifying pit are flagged, and they get the density that you gave.
+- The total is the sum of the rows' water. It's complete exactly when every reading got its density from a pit, even if not the one it named, and partial exactly when one was refused. Otherwise it's `:with_default`, and also gives the sum of the default rows.
+- Reordering the pits changes no reading's water, unless two pits are equally near it and have the same date.
+- The water is never deeper than the snow, and deeper or denser snow never holds less.
+
+**The winter summary**
+- Its stakes, rounds, figures and marks follow [its rules](#a-winter-summary), for any span.
+- A missed stake never looks like snowfall or melt, in this sense: if the stakes that have a value in both rounds kept those values, the change is 0 or absent. Missing a stake can still move a mean, a peak, or a change in which other stakes gained or lost. Such a figure is marked `PARTIAL`.
+- A figure with no mark rests on pits alone, and each stake that it covers has a value in each round that it covers. Those pits needn't be the named ones, or the same in each round.
+- A mean lies between its round's least and greatest values, and no mean is above the winter's peak.
+
+**The text**
+- The report has a line for each reading, in order, with its name, date, depth, density, water and source. Long names are cut as above.
+- The source is `DEFAULT` exactly where the default was used, and `REFUSED` exactly where the reading was refused. It ends with "(not the named pit)" exactly where a reading gave a name and got a pit with another.
+- The total comes last. It's marked `PARTIAL` exactly when it's partial. It's marked `DEFAULT`, with the default rows' sum, exactly when it includes a default.
+- The summary's text has a line for each round and each stake, in order, and one for the winter's peak. Each shows its figures with their own marks.
+
+**Every call**
+- It ends, and doesn't overflow or panic, given enough memory.
+- No function but `convert` and `convert_with_default_density` leads to the package's water formula.
 
 ## Where the proofs stop
-- The report and the summary's text are proved up to the cells that they give the standard library's `unicode.format_table`, and to print all that comes back, with nothing added but direction marks. The summary leaves off the last newline. The layout itself, and where those marks go, are only tested.
+- In both texts, what each cell says is proved, and so is that the whole table is printed. Laying the cells out in lines and columns, which the standard library does, is only tested. So is where the invisible direction marks go.
 - The proofs rely on the standard library to count days, and to write dates and numbers.
 - They take your survey as true. A pit that you invent counts like one that was dug, and no ban sees it.
 
