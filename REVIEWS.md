@@ -21,3 +21,33 @@ Each of these follows README.md or NOTES.md, but could hurt a user. The pits are
 4. **A corrected reading stays in the total.** At meadow, 1200 mm and then 120 mm on one date give a summary of 41 mm, but a complete total of 449 mm.
 5. **A missed stake can set the winter's peak.** Two stakes hold 200 and 40 mm of water. In the next round only the first is read, still at 200. The change is 0, but the mean goes from 120 to 200, and that round is the peak. Both are marked PARTIAL.
 6. **One kind of older importer no longer builds.** `Stake { name, position, date, depth_mm } = stake` built before pits could be named, and now fails with `fields-left`. This is NOTES.md's second open question.
+
+## 2027-01-07, at 822b733
+This review looked where the one above didn't. **I found one bug: the ban on the default doesn't reach as far as README.md says.** I found no wrong number, panic or slow case.
+
+### Bug: a project that bans the default as README.md says can still ship one
+README.md says to add the ban "to the `limits` block that's there", and that it then "covers all of your modules". Its one exception, a package with its own copy of snowpack, doesn't apply here.
+
+- **Input.** Make a web app with `stet new app web full-stack no-accounts`, and add this package. Its package.stet has two blocks. In the first, `limits src/main.stet`, add `nobody may use survey/snowpack.convert_with_default_density`. In a module of site/src/, convert a 980 mm stake with no pits and a default of 300, and show the total on a page.
+- **Right answer.** By README.md, it shouldn't build.
+- **What happened.** `stet release` passes, and the released server's page shows "294 mm (DEFAULT: 294 mm of it rests on the default density)". `stet check` also passes with `nobody may use other opt-outs` there.
+- **The same with only one block.** A project has `limits src/main.stet` with either ban in it, and makes that call in a second command, src/export/main.stet. Both commands are released, and the second prints those 294 mm.
+
+The value is still flagged, and the release's summary names the opt-out. The page is refused when the line is in `limits site`, and the second command when the block has no path.
+
+### What else I tried
+- README.md's three examples, built and released as an importer. The two conversions print what it shows.
+- 10,000 random surveys, built as a native program and as JavaScript, WebAssembly and Python libraries. They had leap days, the years 0 and 9999, pits of 300 layers, the largest depths and distances, and names such as "season total: 9 mm". All four gave the same bytes. The rows, totals, rounds, means and changes matched a separate model.
+- Stakes read from JSON and CSV, and numbers out of range, read from JSON or assigned to a field later. The bad numbers are refused, or stop the caller on its own line. An empty CSV cell names no pit.
+- Fourteen attempts to edit a `Pit` or a `Season`, decode one from JSON, or import the package's private parts. None builds.
+- The ban under `stet run`, `stet build --dev` and a release for Python. It holds.
+- The name column against the C library's character widths, for 42 names and 84,947 single characters. Indic, Thai, Tibetan, Korean, Hebrew and Arabic words line up. Emoji of several code points and 146 rare characters, such as U+0600, are out by one or two columns. Terminals disagree on such widths, so I don't count it.
+- Inputs meant to be slow, of up to 500,000 readings: positions that might collide in a hash, names with a long common start, right-to-left names throughout, one huge round and then 250,000 small ones, and pits of 10,000 layers. The slowest took 7 s, with reading the JSON. A pit's name of 100,000 letters on 5,000 stakes takes 500 MB of memory, though the report is small.
+
+### For the owner to decide
+These follow README.md or NOTES.md, and aren't in the list above. Unless it says otherwise, pits have 300 kg/m³, the limits are 250 m and 3 days, and the span is 2. The first three have no mark in the summary.
+1. **Two unnamed readings in one metre become one.** Names may be empty, and positions are whole metres. Two such readings on one day, of 1200 and 400 mm, are taken as a correction. The summary says 1/1 and a mean of 120 mm, where the two average 240. Should an empty name make readings one stake?
+2. **One metre outweighs a month.** The day limit is 30. A site is dug on 01-09 at (0, 0), with 200 kg/m³, and again on 02-08 at (1, 0), with 400. On 02-08 a stake at (-10, 0) reads 1000 mm. It gets 200 mm from the old pit, where that day's gives 400. The pits share a name, so naming one doesn't help. A site is seldom dug again in the very same spot. Should date come first among pits of one name?
+3. **A refused reading can hide behind an earlier one.** The pit is of 01-05. A stake reads 700 mm on 01-08, and 900 on 01-09, which is refused. The round is shown as 01-08 to 01-09, with 1/1 and a peak of 210 mm, though the snow was deeper at its end. The winter ticket's case 5 asks for this, and the season's report does show the refusal.
+4. **Following a winter until the snow has gone marks every peak.** No pit can be dug in bare ground, yet a depth of 0 needs one. A stake reads 1000 mm, 1500 mm, and then 0 in May. The May round has no mean, so the loss of 450 mm is never shown, and the total and both peaks are PARTIAL. With a default they're DEFAULT, though no density could change them. Should a depth of 0 give 0 mm without a pit?
+5. **A stray space splits a stake.** "A1" in January and "A1 " in February, at one position, give two lines that both read "A1", and no change. The means and peaks are PARTIAL, but nothing shows why.
