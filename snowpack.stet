@@ -13,6 +13,7 @@ part water
 part pit
 part choice
 part naming
+part sites
 part season
 part report
 part direction

@@ -10,6 +10,7 @@ table Label | word: Str {
   lower     | "p"
   upper     | "P"
   longer    | "PP"
+  blank     | ""
 }
 
 data Spot { east: Small, north: Small, day: Small }
@@ -41,10 +42,20 @@ fn model(reading: Reading, digs: [Dig], reach: Reach, default: Density?) -> Answ
   named = candidates.filter(each => reading.wanted == digs[each.3].label)
   if not named.is_empty() { candidates = named }
 
-  best = candidates.min_by(each => each) else {
+  nearest = candidates.min_by(each => each) else {
     density = try default
     return (none, density, rounded(density * reading.depth, 1000))
   }
+
+  label = digs[nearest.3].label
+  site = if label == :blank {
+    [nearest]
+  } else {
+    candidates.filter(each => digs[each.3].label == label)
+  }
+
+  best = site.min_by(((distance, days, is_after, index)) => (days, distance, is_after, index))
+    else panic("the nearest pit is of its own site")
 
   // Each millimetre of the pit is listed, so that a plain mean is the weighted one.
   dig = digs[best.3]
@@ -144,7 +155,8 @@ fn line_for(reading: Reading, answer: Answer?, digs: [Dig]) -> Text {
     " (not the named pit)"
   }
 
-  "{start} {density} {water} pit {dig.label.word} of {date_of(dig.spot)}{note}"
+  pit_name = if dig.label == :blank { "" } else { " {dig.label.word}" }
+  "{start} {density} {water} pit{pit_name} of {date_of(dig.spot)}{note}"
 }
 
 test "the report's text agrees with the plain version" (

@@ -1,0 +1,29 @@
+// What it means for a season's rows that pits with one name are one site.
+
+part of snowpack
+
+// A reading never gets a pit if another qualifying pit of the same site is closer in date.
+pub proof fn no_reading_gets_a_stale_pit(
+  stakes: [Stake],
+  at: Size,
+  pits: [Pit],
+  limits: Limits,
+  default_density: Density,
+) {
+  require at < stakes.size
+
+  spec strict = convert(stakes, pits, limits).rows[at]
+  spec lenient = convert_with_default_density(stakes, pits, limits, default_density).rows[at]
+
+  claim not has_a_stale_pit(strict, pits, limits) and not has_a_stale_pit(lenient, pits, limits)
+}
+
+spec fn has_a_stale_pit(row: Row, pits: [Pit], limits: Limits) -> Bool {
+  some(:pit(used)) = row.value?.source else return false
+  used.name != "" and any other in pits {
+    other.name == used.name
+      and qualifies(other, row.stake, limits)
+      and days_between(row.stake.date, other.date).abs()
+        < days_between(row.stake.date, used.date).abs()
+  }
+}
