@@ -17,15 +17,18 @@
 10. A missed stake never looks like snowfall or melt: if no stake's value differs from one round to the next, the change is 0 or absent.
 11. A figure of the winter summary with no mark rests on pits alone, and lacks no value.
 12. A mean lies between its round's least and greatest values, and no mean is above the winter's peak.
-13. A reading that names no pit gets its pit by place and date alone, so it has the same water, from the same source, as before pits could be named.
+13. A reading that names no pit gets its site by place and date alone.
 14. Naming a pit for one reading changes no other reading's row.
+15. A reading never gets a pit if another qualifying pit of the same site is closer in date.
+16. If every pit is a site of its own, a reading gets one that it names, then the nearest, then the closest in date, then the one dug earlier, then the first in the list.
 
 ## Other rules
 - A pit's density is the mean of the whole pit, however deep the stake is, and it's rounded before it's used. So at 300.5 kg/m³, 500 mm of snow gives 151 mm, and not 150.
-- A layer has its pit's date, so a site that's dug again is another pit.
+- A layer has its pit's date, so each digging of a site is another pit.
 - Of two pits that are equally near and equally close in date, the one dug earlier is used, since the later one may hold snow that hadn't yet fallen.
-- A reading that names a pit gets the best qualifying pit of that name, in the usual order, even if another is nearer or closer in date.
-- A pit's name is compared whole, as it was given, and not as the report shows it. The empty name is a name like any other.
+- A reading that names a site gets that site's best qualifying pit, even if another site's is nearer or closer in date.
+- A pit that's outside a limit plays no part, not even in deciding the site.
+- A pit's name is compared whole, as it was given, and not as the report shows it. A reading may give the empty name, and then prefers the pits that have it, though each is still a site of its own.
 - A name holds for its one reading, and isn't carried over to the stake's later ones.
 - A line ends with " (not the named pit)" only if its reading gave a name and got a pit with another. A DEFAULT or REFUSED line never does.
 - The name of a pit has no part in which readings are one stake in the winter summary, and brings no mark there.
@@ -35,7 +38,7 @@
 - Surveys won't have many thousands of pits, so every stake may be compared with every pit.
 - Depths are in millimetres, densities in kg/m³, and positions in whole metres on a flat grid.
 - A stake on bare ground (depth 0) needs a qualifying pit or the default, like any other.
-- Names may be empty or repeated. The rows, the total and the report merge nothing by name.
+- Names may be empty or repeated. The rows, the total and the report merge no stakes by name.
 - In the winter summary, readings with exactly the same name and position are one stake. Whole names are compared as they were given, so "A1", "a1" and "A1 " are three stakes, and so are names that only look alike once they're shown or cut.
 - A reading that got the default wasn't refused. So it's the stake's value if it's the latest in its round, even where an earlier one there had a pit, and the figures that use it are marked DEFAULT.
 - A change is measured from the round just before, however long ago that was, and never skips a round that has no values.

@@ -45,7 +45,9 @@ Positions are whole metres on one flat grid, such as a UTM zone, and not degrees
 
 ## The rules
 - A pit qualifies if it's within `max_distance_m` in a straight line, and within `max_days` before or after the stake. Exactly at a limit counts.
-- Of those, one that the reading names is used, then the nearest, then the closest in date, then the one dug earlier. The order of the list decides only between pits that are equally near and have the same date.
+- Pits with exactly the same name are one *site*, and a pit with an empty name is a site of its own. **A site needs the same name each time that it's dug, and different sites need different names.** Otherwise an old pit can win for being a metre nearer, or a fresh one from another place can win for sharing a name.
+- One qualifying pit decides the site: one that the reading names, then the nearest, then the closest in date, then the one dug earlier, then the first in the list.
+- Of that site's qualifying pits, the closest in date is used, then the nearest, then the one dug earlier, then the first in the list.
 - A pit's density is the mean of its layers, weighted by thickness and rounded half up to a whole kg/m³.
 - Water equivalent is depth × density / 1000, rounded half up to a whole millimetre.
 - The report shows a stake's or a pit's name whole if it has 60 code points or fewer, and otherwise its first 59 and "…". The rows keep every name as it was given.
@@ -74,7 +76,7 @@ F2     2027-01-05      1200    340       408  pit meadow of 2027-01-05 (not the 
 season total: 720 mm
 ```
 
-- Names are compared whole and exactly. Among pits that share the name, the usual order decides.
+- Names are compared whole and exactly. A name chooses a site, and of its qualifying pits the closest in date is used, as in [the rules](#the-rules).
 - **A named pit still has to be within both limits.** If no qualifying pit has the name, the reading is converted as if it gave none.
 - A line ends with "(not the named pit)" if its reading gave a name and got a pit with another. The row keeps the name, as `stake.pit_name`.
 - To name no pit, leave `pit_name` out or pass none. `""` names a pit whose name is empty.
@@ -141,8 +143,10 @@ A2        100        0      200  2027-04-06  PARTIAL
 These hold for every survey. A reading is one `Stake` in your list.
 
 **Rows and the total**
-- Each reading gets one row, in order. Its pit and its water follow the first four of [the rules](#the-rules).
-- A reading gets the pit that it names exactly when a pit of that name qualifies. If none does, or it names no pit, it gets its pit by place and date alone.
+- Each reading gets one row, in order. Its pit and its water follow the first six of [the rules](#the-rules).
+- A reading never gets a pit if another qualifying pit of the same site is closer in date.
+- If every pit is a site of its own, a reading gets the very pit that decides its site.
+- A reading gets a pit of the name that it gave exactly when such a pit qualifies. If none does, or it names no pit, it gets a pit of the nearest qualifying pit's site.
 - Naming a pit for one reading changes no other reading's row.
 - `convert` never uses a default. It refuses exactly the readings that have no qualifying pit, and `refused()` lists those, in order.
 - With a default, every reading gets a value. Exactly those with no qualifying pit are flagged, and they get the density that you gave.
@@ -181,5 +185,5 @@ The ranges of depths, thicknesses, densities and spans are checked where your co
 - That a program doesn't build if its limits ban the default and it asks for one, in main's module, in another, or through a package.
 - That the package offers no function but those on this page, and no field or parameter that you can leave out but `pit_name`, so nothing else could guess a density, a depth or a limit.
 - That 5,000 stakes make a report of under 2 MB, though one of them and their pit have names of 100,000 letters.
-- That a survey of 200,000 stakes and 200 pits is converted, with and without pits' names on the readings. Every stake is compared with every pit, so the time grows with their product.
+- That a survey of 200,000 stakes and 200 pits is converted, with and without pits' names on the readings, and with all the pits at one site. Every stake is compared with every pit, so the time grows with their product.
 - That 500,000 readings are summarized, as data and as text, whether they make few or many stakes and rounds. The test prints the times, which were at most about 3 s, and sets no limit on them.

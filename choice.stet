@@ -16,46 +16,100 @@ pub data Stake {
 // pit that's exactly at a limit still counts.
 pub data Limits { max_distance_m: u32, max_days: u32 }
 
+// Gives each pit the index of its site's first pit, so that names, which may be long, needn't be
+// compared again for each stake.
+fn site_ids_of(pits: [Pit]) -> List<Size> {
+  claim are_site_ids(result, pits)
+
+  var ids = List<Size>(), by_name = Map<Text, Size>()
+  for index, pit in pits {
+    invariant ids.size == index
+    invariant every name, id in by_name { id < index and pits[id].name == name }
+    invariant every done, id in ids {
+      if pits[done].name == "" { id == done } else { by_name.get(pits[done].name) == id }
+    }
+
+    ids.push(if pit.name.is_empty() { index } else { by_name.get_or_insert(pit.name, index) })
+  }
+
+  ids
+}
+
 // Returns the index of the pit to use, or none if no pit qualifies.
-fn choose_pit(stake: Stake, pits: [Pit], limits: Limits) -> Size? {
+fn choose_pit(stake: Stake, pits: [Pit], site_ids: [Size], limits: Limits) -> Size? {
+  require site_ids.size == pits.size
+  proved require are_site_ids(site_ids, pits)
+
   claim (result is none) == has_no_pit(stake, pits, limits)
   claim if result is some(chosen) { is_best_pit(chosen, stake, pits, limits) }
 
-  // Squares are compared, so that no square root has to be rounded.
-  max_distance = i128(limits.max_distance_m)
+  decider = try pit_deciding_site(stake, pits, limits)
+  site = site_ids[decider.index]
+
+  // A site is never dug again in the very same hole, so here the date comes before the distance.
+  var best = decider
+  for index, id in site_ids {
+    invariant describes(best, stake, pits, limits) and site_ids[best.index] == site
+    invariant every done in 0..index {
+      if site_ids[done] == site and qualifies(pits[done], stake, limits) {
+        is_no_worse_in_site(best.index, done, stake, pits)
+      }
+    }
+
+    if id != site { continue }
+    found = candidate_for(stake, pits[index], index, limits) else continue
+    if (found.days, found.distance_squared, found.day_dug, found.index)
+        < (best.days, best.distance_squared, best.day_dug, best.index) {
+      best = found
+    }
+  }
+
+  best.index
+}
+
+fn pit_deciding_site(stake: Stake, pits: [Pit], limits: Limits) -> Candidate? {
+  claim (result is none) == has_no_pit(stake, pits, limits)
+  claim if result is some(found) {
+    describes(found, stake, pits, limits) and decides_the_site(found.index, stake, pits, limits)
+  }
+
   var best: Candidate? = none
   for index, pit in pits {
     invariant (best is none) == has_no_pit(stake, pits[..index], limits)
-    invariant if best is some(found) {
-      is_best_pit(found.index, stake, pits[..index], limits)
-        and found.has_other_name == names_another_pit(stake, pits[found.index].name)
-        and found.distance_squared == squared_distance(stake, pits[found.index])
-        and found.days == days_apart(stake, pits[found.index])
-        and found.day_dug == pits[found.index].date.day_number()
+    invariant if best is some(held) {
+      describes(held, stake, pits, limits)
+        and decides_the_site(held.index, stake, pits[..index], limits)
     }
 
-    east = i128(pit.position.east_m) - stake.position.east_m
-    north = i128(pit.position.north_m) - stake.position.north_m
-    distance_squared = east * east + north * north
-    if distance_squared > max_distance * max_distance { continue }
-    days = days_between(stake.date, pit.date).abs()
-    if days > limits.max_days { continue }
-
     // A name only ranks the pits that qualify, so it can't reach one that's outside the limits.
-    has_other_name = stake.pit_name is some(wanted) and wanted != pit.name
+    found = candidate_for(stake, pit, index, limits) else continue
 
     // The earlier pit wins a tie, since a later one may hold snow that hadn't yet fallen.
-    day_dug = pit.date.day_number()
-    if best is some(found)
-        and (found.has_other_name, found.distance_squared, found.days, found.day_dug)
-          <= (has_other_name, distance_squared, days, day_dug) {
+    if best is some(held)
+        and (held.has_other_name, held.distance_squared, held.days, held.day_dug)
+          <= (found.has_other_name, found.distance_squared, found.days, found.day_dug) {
       continue
     }
 
-    best = Candidate { index, has_other_name, distance_squared, days, day_dug }
+    best = found
   }
 
-  best?.index
+  best
+}
+
+// Returns none if the pit doesn't qualify.
+fn candidate_for(stake: Stake, pit: Pit, index: Size, limits: Limits) -> Candidate? {
+  // Squares are compared, so that no square root has to be rounded.
+  max_distance = i128(limits.max_distance_m)
+  east = i128(pit.position.east_m) - stake.position.east_m
+  north = i128(pit.position.north_m) - stake.position.north_m
+  distance_squared = east * east + north * north
+  if distance_squared > max_distance * max_distance { return none }
+  days = days_between(stake.date, pit.date).abs()
+  if days > limits.max_days { return none }
+
+  has_other_name = stake.pit_name is some(wanted) and wanted != pit.name
+  Candidate { index, has_other_name, distance_squared, days, day_dug: pit.date.day_number() }
 }
 
 type Candidate {
@@ -82,9 +136,55 @@ pub spec fn names_another_pit(stake: Stake, name: Str) -> Bool {
   stake.pit_name is not none and stake.pit_name != name
 }
 
-// Of the pits that qualify, the best is one that the reading names, then the nearest, then the
-// closest in date, then the one dug earlier, then the first in the list.
+// One pit decides the site, and the best is the best of that site's pits that qualify.
 pub spec fn is_best_pit(chosen: Int, stake: Stake, pits: [Pit], limits: Limits) -> Bool {
+  0 <= chosen < pits.size
+    and qualifies(pits[chosen], stake, limits)
+    and any decider in 0..pits.size {
+      decides_the_site(decider, stake, pits, limits) and are_one_site(chosen, decider, pits)
+    }
+    and every index, other in pits {
+      if are_one_site(chosen, index, pits) and qualifies(other, stake, limits) {
+        is_no_worse_in_site(chosen, index, stake, pits)
+      }
+    }
+}
+
+// Pits with exactly the same name are one site, and one with an empty name is a site of its own.
+pub spec fn are_one_site(one: Int, other: Int, pits: [Pit]) -> Bool {
+  0 <= one < pits.size
+    and 0 <= other < pits.size
+    and (one == other or (pits[one].name != "" and pits[one].name == pits[other].name))
+}
+
+spec fn are_site_ids(ids: [Size], pits: [Pit]) -> Bool {
+  ids.size == pits.size and every one in 0..ids.size {
+    every other in 0..ids.size { (ids[one] == ids[other]) == are_one_site(one, other, pits) }
+  }
+}
+
+// Within a site, the best is the closest in date, then the nearest, then the one dug earlier, then
+// the first in the list.
+pub spec fn is_no_worse_in_site(one: Int, other: Int, stake: Stake, pits: [Pit]) -> Bool {
+  0 <= one < pits.size
+    and 0 <= other < pits.size
+    and (
+      days_apart(stake, pits[one]),
+      squared_distance(stake, pits[one]),
+      pits[one].date.day_number(),
+      one,
+    )
+      <= (
+        days_apart(stake, pits[other]),
+        squared_distance(stake, pits[other]),
+        pits[other].date.day_number(),
+        other,
+      )
+}
+
+// Of the pits that qualify, the site is decided by one that the reading names, then the nearest,
+// then the closest in date, then the one dug earlier, then the first in the list.
+pub spec fn decides_the_site(chosen: Int, stake: Stake, pits: [Pit], limits: Limits) -> Bool {
   0 <= chosen < pits.size
     and qualifies(pits[chosen], stake, limits)
     and every index, other in pits {
@@ -105,6 +205,16 @@ pub spec fn is_best_pit(chosen: Int, stake: Stake, pits: [Pit], limits: Limits) 
           )
       }
     }
+}
+
+// Whether the candidate is a pit that qualifies, with that pit's own figures.
+spec fn describes(found: Candidate, stake: Stake, pits: [Pit], limits: Limits) -> Bool {
+  pit = pits.get(found.index) else return false
+  qualifies(pit, stake, limits)
+    and found.has_other_name == names_another_pit(stake, pit.name)
+    and found.distance_squared == squared_distance(stake, pit)
+    and found.days == days_apart(stake, pit)
+    and found.day_dug == pit.date.day_number()
 }
 
 pub spec fn squared_distance(stake: Stake, pit: Pit) -> Int {

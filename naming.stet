@@ -38,8 +38,8 @@ pub proof fn any_other_name_changes_no_value(
     == convert_with_default_density([unnamed], pits, limits, default_density).rows[0].value
 }
 
-// A reading that names no pit gets its pit by place and date alone.
-pub proof fn no_name_gives_the_nearest_pit(
+// A reading that names no pit gets its site by place and date alone.
+pub proof fn no_name_gives_the_nearest_site(
   stakes: [Stake],
   at: Size,
   pits: [Pit],
@@ -51,7 +51,7 @@ pub proof fn no_name_gives_the_nearest_pit(
   spec strict = convert(stakes, pits, limits).rows[at]
   spec lenient = convert_with_default_density(stakes, pits, limits, default_density).rows[at]
 
-  claim has_the_nearest_pit(strict, pits, limits) and has_the_nearest_pit(lenient, pits, limits)
+  claim has_the_nearest_site(strict, pits, limits) and has_the_nearest_site(lenient, pits, limits)
 }
 
 // Naming a pit for one reading changes no other reading's row, and nor does any other change to it.
@@ -78,25 +78,28 @@ spec fn has_its_named_pit(row: Row) -> Bool {
   row.value?.source is some(:pit(used)) and row.stake.pit_name == used.name
 }
 
-// The order of is_best_pit, with no names in it. A row has no pit only if none qualifies.
-spec fn has_the_nearest_pit(row: Row, pits: [Pit], limits: Limits) -> Bool {
+// The order of decides_the_site, with no names in it. A row has no pit only if none qualifies.
+spec fn has_the_nearest_site(row: Row, pits: [Pit], limits: Limits) -> Bool {
   stake = row.stake
   some(:pit(used)) = row.value?.source else return has_no_pit(stake, pits, limits)
-  chosen = pits.get(used.index) else return false
-  qualifies(chosen, stake, limits) and every index, other in pits {
-    if qualifies(other, stake, limits) {
-      (
-        squared_distance(stake, chosen),
-        days_apart(stake, chosen),
-        chosen.date.day_number(),
-        used.index,
-      )
-        <= (
-          squared_distance(stake, other),
-          days_apart(stake, other),
-          other.date.day_number(),
-          index,
-        )
-    }
+  any at, nearest in pits {
+    are_one_site(used.index, at, pits)
+      and qualifies(nearest, stake, limits)
+      and every index, other in pits {
+        if qualifies(other, stake, limits) {
+          (
+            squared_distance(stake, nearest),
+            days_apart(stake, nearest),
+            nearest.date.day_number(),
+            at,
+          )
+            <= (
+              squared_distance(stake, other),
+              days_apart(stake, other),
+              other.date.day_number(),
+              index,
+            )
+        }
+      }
   }
 }

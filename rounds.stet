@@ -4,7 +4,7 @@ part of snowpack
 
 pub type Days = Int where it >= 0
 
-// What makes readings one stake.
+// What makes readings one stake. It has nothing to do with the site of a pit.
 data Site { name: Text, position: Position }
 
 // A reading that wasn't refused.

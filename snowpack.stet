@@ -21,6 +21,7 @@ part rounds
 part figures
 part winter
 part winter_report
+part proofs/choice
 part proofs/winter
 
 // Only the two conversions lead to a water equivalent or a Season. The helpers between, such as
@@ -46,7 +47,8 @@ pub fn convert(stakes: [Stake], pits: [Pit], limits: Limits) -> Season {
     }
   }
 
-  Season.new(stakes.map(stake => row_for(stake, pits, limits, none)))
+  site_ids = site_ids_of(pits)
+  Season.new(stakes.map(stake => row_for(stake, pits, site_ids, limits, none)))
 }
 
 // Like convert, but a stake with no qualifying pit gets `default_density`, and its value is flagged
@@ -74,13 +76,23 @@ pub restricted fn convert_with_default_density(
   claim (result.total is :complete(_))
     == every stake in stakes { not has_no_pit(stake, pits, limits) }
 
-  Season.new(stakes.map(stake => row_for(stake, pits, limits, default_density)))
+  site_ids = site_ids_of(pits)
+  Season.new(stakes.map(stake => row_for(stake, pits, site_ids, limits, default_density)))
 }
 
-fn row_for(stake: Stake, pits: [Pit], limits: Limits, default_density: Density?) -> Row {
+fn row_for(
+  stake: Stake,
+  pits: [Pit],
+  site_ids: [Size],
+  limits: Limits,
+  default_density: Density?,
+) -> Row {
+  require site_ids.size == pits.size
+  proved require are_site_ids(site_ids, pits)
+
   claim result.stake == stake and follows_the_rules(result, pits, limits, default_density)
 
-  if choose_pit(stake, pits, limits) is some(index) {
+  if choose_pit(stake, pits, site_ids, limits) is some(index) {
     pit = pits[index]
     used = PitUsed { index, name: pit.name, date: pit.date }
     return row_with(stake, pit.density, :pit(used))
@@ -137,4 +149,15 @@ pub proof fn pit_order_changes_no_water(
     == convert_with_default_density(
       stakes, reordered, limits, default_density,
     ).rows[at].value?.water_mm
+
+  prove every one in 0..pits.size {
+    every other in 0..reordered.size {
+      if is_best_pit(one, stakes[at], pits, limits)
+          and is_best_pit(other, stakes[at], reordered, limits) {
+        pits[one].density == reordered[other].density
+      }
+    }
+  } by {
+    the_best_pit_ignores_order(one, other, stakes[at], pits, reordered, limits)
+  }
 }

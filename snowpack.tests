@@ -68,8 +68,15 @@ fn pit_at(position: Position, date: Date, density: Density = 300) -> Pit {
   Pit("P", position, date, [layer(1000, density)])
 }
 
+// A pit that's a site of its own.
+fn lone_pit(position: Position, date: Date, density: Density = 300) -> Pit {
+  Pit("", position, date, [layer(1000, density)])
+}
+
 // The choice for a stake at the origin on January 10.
-fn choice_among(pits: [Pit]) -> Size? { choose_pit(stake_at(at(0, 0), january(10)), pits, limits) }
+fn choice_among(pits: [Pit]) -> Size? {
+  choose_pit(stake_at(at(0, 0), january(10)), pits, site_ids_of(pits), limits)
+}
 
 test "a pit counts up to the distance limit, in a straight line" {
   sign: i32 = each(-1, 1)
@@ -93,7 +100,7 @@ test "days are counted across a new year and a leap day" {
 
   stake = stake_at(at(0, 0), Date.parse(first) else panic("that's a date"))
   pit = pit_at(at(0, 0), Date.parse(last) else panic("that's a date"))
-  expect (choose_pit(stake, [pit], limits) is not none) == is_within
+  expect (choose_pit(stake, [pit], [0], limits) is not none) == is_within
 }
 
 test "one pit has to meet both limits" {
@@ -103,11 +110,11 @@ test "one pit has to meet both limits" {
   expect choice_among([near_but_old, fresh_but_far, pit_at(at(50, 0), january(13))]) == 2
 }
 
-test "the nearest pit wins, then the closest in date, then the earlier, then the first" {
-  expect choice_among([pit_at(at(20, 0), january(10)), pit_at(at(10, 0), january(13))]) == 1
-  expect choice_among([pit_at(at(10, 0), january(8)), pit_at(at(0, 10), january(11))]) == 1
-  expect choice_among([pit_at(at(10, 0), january(11)), pit_at(at(0, 10), january(9))]) == 1
-  expect choice_among([pit_at(at(10, 0), january(11)), pit_at(at(0, 10), january(11))]) == 0
+test "between sites, the nearest pit wins, then the closest in date, the earlier and the first" {
+  expect choice_among([lone_pit(at(20, 0), january(10)), lone_pit(at(10, 0), january(13))]) == 1
+  expect choice_among([lone_pit(at(10, 0), january(8)), lone_pit(at(0, 10), january(11))]) == 1
+  expect choice_among([lone_pit(at(10, 0), january(11)), lone_pit(at(0, 10), january(9))]) == 1
+  expect choice_among([lone_pit(at(10, 0), january(11)), lone_pit(at(0, 10), january(11))]) == 0
 }
 
 test "the ends of the grid and of the calendar don't overflow" {
@@ -115,8 +122,8 @@ test "the ends of the grid and of the calendar don't overflow" {
   (low, high) = (i32.min_value(), i32.max_value())
   stake = stake_at(at(low, low), Date { year: 0, month: 1, day: 1 })
   last_day = Date { year: 9999, month: 12, day: 31 }
-  expect choose_pit(stake, [pit_at(at(high, low), last_day)], widest) == 0
-  expect choose_pit(stake, [pit_at(at(high, high), last_day)], widest) is none
+  expect choose_pit(stake, [pit_at(at(high, low), last_day)], [0], widest) == 0
+  expect choose_pit(stake, [pit_at(at(high, high), last_day)], [0], widest) is none
 }
 
 fn water_of(season: Season) -> List<Int?> { season.rows.map(row => row.value?.water_mm) }
@@ -186,14 +193,14 @@ fn water_among(pits: [Pit]) -> Int? {
 
 test "the pit from the day before wins a tie with the day after, and only a tie" {
   (position, day, water_mm) = each((at(0, 0), 4, 200), (at(0, 0), 3, 400), (at(1, 0), 4, 400))
-  before = pit_at(position, january(day), 200)
-  after = pit_at(at(0, 0), january(6), 400)
+  before = lone_pit(position, january(day), 200)
+  after = lone_pit(at(0, 0), january(6), 400)
   expect water_among([before, after]) == water_mm and water_among([after, before]) == water_mm
 }
 
 test "the list's order decides between pits that are equally near and have the same date" {
-  east = pit_at(at(100, 0), january(5), 200)
-  west = pit_at(at(-100, 0), january(5), 400)
+  east = lone_pit(at(100, 0), january(5), 200)
+  west = lone_pit(at(-100, 0), january(5), 400)
   expect water_among([east, west]) == 200 and water_among([west, east]) == 400
 }
 

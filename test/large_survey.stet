@@ -1,5 +1,5 @@
 // Converts a survey far larger than any that's walked, whose total doesn't fit in 32 bits. Then
-// does it again with a pit's name on every reading.
+// does it again with a pit's name on every reading, and with every pit at one site.
 import snowpack { Layer, Limits, Pit, Position, Stake }
 import time { Date }
 
@@ -34,9 +34,19 @@ fn main() -> u8 {
   report = snowpack.convert(named, pits, limits).report()
   missed = report.lines().count(line => line.ends_with(" (not the named pit)"))
   Console.print("{missed} readings didn't get the pit that they named")
-  if missed == stake_count / 2 and report.ends_with("\nseason total: {season.total}") {
-    0
-  } else {
-    1
+  if missed != stake_count / 2 or not report.ends_with("\nseason total: {season.total}") {
+    return 1
   }
+
+  // The site's last pit is the only one of the stakes' date, so they all get it.
+  var site = List<Pit>()
+  for n, pit in pits {
+    dug = date.plus_days(n + 1 - pit_count) else panic("that's a date")
+    site.push(Pit("site", pit.position, dug, layers))
+  }
+
+  rows = snowpack.convert(stakes, site, Limits { ..limits, max_days: pit_count }).rows
+  fresh = rows.count(row => row.value?.source is some(:pit(used)) and used.date == date)
+  Console.print("{fresh} readings got their site's pit of the day")
+  if fresh == stake_count { 0 } else { 1 }
 }

@@ -63,7 +63,7 @@ test "the named pit wins though another is both nearer and closer in date" {
     == "312 from forest of 2027-01-07"
 }
 
-test "pits that share the name are chosen among in the usual order, however they're listed" {
+test "of the pits that share the name, the closest in date is used, however they're listed" {
   var left: List<Pit> = [
     meadow(),
     pit("forest", 200, "01-03", 250),
@@ -76,7 +76,7 @@ test "pits that share the name are chosen among in the usual order, however they
   expect forest_water(pits, none) == "312 from forest of 2027-01-04"
 
   pits.insert(each(0..=4), pit("forest", 150, "01-08", 270))
-  expect forest_water(pits, none) == "324 from forest of 2027-01-08"
+  expect forest_water(pits, none) == "312 from forest of 2027-01-04"
 }
 
 test "a name that no pit has changes no value, and stays in its row" {
