@@ -90,3 +90,30 @@ test "of a site's pits that are as close in date, the nearest is used, and then 
 
   expect water_of(a1(), in_any_order(pits)) == water_mm
 }
+
+fn deep_a1() -> Stake { Stake { ..a1(), depth_mm: 1200 } }
+
+fn listed(name: Str, density: Density) -> Pit { pit(name, at(0), "02-08", density) }
+
+test "a pit that's listed again is a correction, and the row gives the correction's place" {
+  stake = Stake { ..deep_a1(), pit_name: each(none, "meadow") }
+  pits = [listed("meadow", 340), listed("meadow", 240)]
+  value = season_of(stake, pits).rows[0].value else panic("both pits qualify")
+  expect value.water_mm == 288 and value.source is :pit(used) and used.index == 1
+  expect water_of(stake, pits.reversed()) == 408
+}
+
+test "a correction counts though another site's pit is listed in between" {
+  pits = [listed("meadow", 340), listed("ridge", 300), listed("meadow", 240)]
+  expect water_of(deep_a1(), pits) == 288
+}
+
+test "a pit of another site corrects nothing, so the first is used" {
+  (first, second) = each(("meadow", "ridge"), ("", ""))
+  expect water_of(deep_a1(), [listed(first, 340), listed(second, 240)]) == 408
+}
+
+test "of a site's pits that are equally near and have one date, the later in the list is used" {
+  pits = [pit("site", at(0), "02-08", 340), pit("site", at(-20), "02-08", 240)]
+  expect water_of(deep_a1(), pits) == 288 and water_of(deep_a1(), pits.reversed()) == 408
+}
