@@ -54,7 +54,7 @@ fn model(reading: Reading, digs: [Dig], reach: Reach, default: Density?) -> Answ
     candidates.filter(each => digs[each.3].label == label)
   }
 
-  best = site.min_by(((distance, days, is_after, index)) => (days, distance, is_after, index))
+  best = site.min_by(((distance, days, is_after, index)) => (days, distance, is_after, -index))
     else panic("the nearest pit is of its own site")
 
   // Each millimetre of the pit is listed, so that a plain mean is the weighted one.
