@@ -21,11 +21,13 @@
 14. Naming a pit for one reading changes no other reading's row.
 15. A reading never gets a pit if another qualifying pit of the same site is closer in date.
 16. If every pit is a site of its own, a reading gets one that it names, then the nearest, then the closest in date, then the one dug earlier, then the first in the list.
+17. A reading never gets a pit that's listed again later with the same name, position and date, unless that name is empty.
 
 ## Other rules
 - A pit's density is the mean of the whole pit, however deep the stake is, and it's rounded before it's used. So at 300.5 kg/m³, 500 mm of snow gives 151 mm, and not 150.
 - A layer has its pit's date, so each digging of a site is another pit.
 - Of two pits that are equally near and equally close in date, the one dug earlier is used, since the later one may hold snow that hadn't yet fallen.
+- A pit that's listed again with another position or date is one more pit of its site, and doesn't replace the first.
 - A reading that names a site gets that site's best qualifying pit, even if another site's is nearer or closer in date.
 - A pit that's outside a limit plays no part, not even in deciding the site.
 - A pit's name is compared whole, as it was given, and not as the report shows it. A reading may give the empty name, and then prefers the pits that have it, though each is still a site of its own.

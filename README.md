@@ -47,7 +47,7 @@ Positions are whole metres on one flat grid, such as a UTM zone, and not degrees
 - A pit qualifies if it's within `max_distance_m` in a straight line, and within `max_days` before or after the stake. Exactly at a limit counts.
 - Pits with exactly the same name are one *site*, and a pit with an empty name is a site of its own. **A site needs the same name each time that it's dug, and different sites need different names.** Otherwise an old pit can win for being a metre nearer, or a fresh one from another place can win for sharing a name.
 - One qualifying pit decides the site: one that the reading names, then the nearest, then the closest in date, then the one dug earlier, then the first in the list.
-- Of that site's qualifying pits, the closest in date is used, then the nearest, then the one dug earlier, then the first in the list.
+- Of that site's qualifying pits, the closest in date is used, then the nearest, then the one dug earlier, then the later in the list. So to correct a pit, list it again with the same name, position and date. That doesn't work for a pit with an empty name.
 - A pit's density is the mean of its layers, weighted by thickness and rounded half up to a whole kg/m³.
 - Water equivalent is depth × density / 1000, rounded half up to a whole millimetre.
 - The report shows a stake's or a pit's name whole if it has 60 code points or fewer, and otherwise its first 59 and "…". The rows keep every name as it was given.
@@ -145,6 +145,7 @@ These hold for every survey. A reading is one `Stake` in your list.
 **Rows and the total**
 - Each reading gets one row, in order. Its pit and its water follow the first six of [the rules](#the-rules).
 - A reading never gets a pit if another qualifying pit of the same site is closer in date.
+- A reading never gets a pit that's listed again later with the same name, position and date, unless that name is empty.
 - If every pit is a site of its own, a reading gets the very pit that decides its site.
 - A reading gets a pit of the name that it gave exactly when such a pit qualifies. If none does, or it names no pit, it gets a pit of the nearest qualifying pit's site.
 - Naming a pit for one reading changes no other reading's row.

@@ -47,6 +47,7 @@ fn choose_pit(stake: Stake, pits: [Pit], site_ids: [Size], limits: Limits) -> Si
   site = site_ids[decider.index]
 
   // A site is never dug again in the very same hole, so here the date comes before the distance.
+  // A pit that's listed again is a correction, so the later in the list wins a tie.
   var best = decider
   for index, id in site_ids {
     invariant describes(best, stake, pits, limits) and site_ids[best.index] == site
@@ -58,8 +59,8 @@ fn choose_pit(stake: Stake, pits: [Pit], site_ids: [Size], limits: Limits) -> Si
 
     if id != site { continue }
     found = candidate_for(stake, pits[index], index, limits) else continue
-    if (found.days, found.distance_squared, found.day_dug, found.index)
-        < (best.days, best.distance_squared, best.day_dug, best.index) {
+    if (found.days, found.distance_squared, found.day_dug, -found.index)
+        < (best.days, best.distance_squared, best.day_dug, -best.index) {
       best = found
     }
   }
@@ -164,7 +165,7 @@ spec fn are_site_ids(ids: [Size], pits: [Pit]) -> Bool {
 }
 
 // Within a site, the best is the closest in date, then the nearest, then the one dug earlier, then
-// the first in the list.
+// the later in the list.
 pub spec fn is_no_worse_in_site(one: Int, other: Int, stake: Stake, pits: [Pit]) -> Bool {
   0 <= one < pits.size
     and 0 <= other < pits.size
@@ -172,13 +173,13 @@ pub spec fn is_no_worse_in_site(one: Int, other: Int, stake: Stake, pits: [Pit])
       days_apart(stake, pits[one]),
       squared_distance(stake, pits[one]),
       pits[one].date.day_number(),
-      one,
+      -one,
     )
       <= (
         days_apart(stake, pits[other]),
         squared_distance(stake, pits[other]),
         pits[other].date.day_number(),
-        other,
+        -other,
       )
 }
 
