@@ -1,5 +1,7 @@
 #!/usr/bin/env python3
 # Follows README.md's steps for banning the default, in projects with several commands and pages.
+# Whatever limits blocks a project starts with, none of its programs may then get the default.
+import itertools
 import re
 import subprocess
 import tempfile
@@ -27,6 +29,11 @@ LENIENT = MODULE % "convert_with_default_density(stakes, [], limits, 300)"
 # Quotes the words that the next lines act on, so that README.md can't change without them.
 def readme_says(words):
     assert words in README, f"README.md no longer says: {words}"
+
+
+# Whether a block with this path applies to the command or the page.
+def covers(path, program):
+    return path in ("", program) or program.startswith(f"{path}/")
 
 
 # Returns the text of package.stet once the steps are done.
@@ -78,6 +85,12 @@ class Project:
         self.write(app, f"import ./snow\n{self.read(app)}\n{screen}")
         self.add_program("site", app, [])
 
+    def print_total_in_server(self):
+        main = "src/main.stet"
+        code = self.read(main).replace("fn main() {", 'fn main() {\n  Console.print("{snow.total()}")')
+        self.write(main, f"import ./snow\n{code}")
+        self.add_program(main, main, [])
+
     # Expects each program to build as it is, but not if it asks for the default.
     def expect_banned(self, settings):
         self.write("package.stet", settings)
@@ -93,21 +106,38 @@ class Project:
             self.write(module, STRICT)
 
 
-def test_a_second_command(work):
+# Lists each way to have blocks with some of these paths. A program can't be under two.
+def layouts(paths, programs):
+    for count in range(len(paths) + 1):
+        for chosen in itertools.combinations(paths, count):
+            if all(sum(covers(path, program) for path in chosen) <= 1 for program in programs):
+                yield chosen
+
+
+def test_commands(work):
     project = Project(work)
-    project.add_command("src/main.stet")
-    project.add_command("src/export/main.stet")
-    for ban in BANS:
-        project.expect_banned(with_ban(project.settings + "\nlimits src/main.stet\n  may read args\n", ban))
+    for path in "src/main.stet", "src/export/main.stet", "tools/check.stet":
+        project.add_command(path)
+
+    for paths in layouts(["", "src", "src/export", *project.programs], project.programs):
+        blocks = "".join(f"\nlimits {path}".rstrip() + "\n  may read args\n" for path in paths)
+        for ban in BANS:
+            project.expect_banned(with_ban(project.settings + blocks, ban))
 
 
-def test_a_web_apps_page(work):
+# The starter has a block for its server and one for its page. Either or both may be missing.
+def test_a_web_app(work):
     project = Project(work, "web", "full-stack", "no-accounts")
     project.show_total_on_page()
-    for ban in BANS:
-        project.expect_banned(with_ban(project.settings, ban))
+    project.print_total_in_server()
+    for missing in layouts(list(project.programs), project.programs):
+        settings = project.settings
+        for path in missing:
+            settings = re.sub(rf"^limits {path}\n(  .*\n)*", "", settings, flags=re.M)
+        for ban in BANS:
+            project.expect_banned(with_ban(settings, ban))
 
 
 with tempfile.TemporaryDirectory() as work:
-    test_a_second_command(work)
-    test_a_web_apps_page(work)
+    test_commands(work)
+    test_a_web_app(work)
