@@ -91,14 +91,45 @@ If any stake gets the default, even for 0 mm of water, the total is `:with_defau
 season total: 659 mm (DEFAULT: 294 mm of it rests on the default density)
 ```
 
-`convert_with_default_density` is the only way to get a default, and it's marked as an opt-out. To ban it, put this in your program's package.stet, or add the second line to the `limits` block that's there. `nobody may use other opt-outs` bans it too. Either line covers all of your modules and the packages that they use. But if one of those brings its own copy of snowpack under another name, only `other opt-outs` covers that copy.
+## Banning the default
+`convert_with_default_density` is the only way to get a default, and it's marked as an opt-out, so your package.stet can ban it. **A ban holds only for the commands and pages that its own `limits` block covers.** A block with no path covers them all, one with a folder covers those in that folder, and one with a file covers just that command. To ban the default in your whole project:
+
+1. List your commands and pages. Every file that has a `main` is a command, and that includes a web app's server. A page's path is the folder on its `ui` line, such as `site`.
+2. If package.stet has no `limits` block, add one with no path. Otherwise add `limits PATH` for each command and page that no block covers. Stet refuses a second block for one that's covered.
+3. Add the line `nobody may use survey/snowpack.convert_with_default_density` to every block, old and new.
+4. Take `convert_with_default_density` out of any `only` line that names it.
+
+With no block before, that gives:
 
 ```text
 limits
   nobody may use survey/snowpack.convert_with_default_density
 ```
 
-Don't rely on a `uses` list as a ban. It has to name the function only if the call is in the same module, so `fn main() uses Console` can still get a default through another.
+For a web app with a second command, it gives this, beside the lines that its blocks already had:
+
+```text
+limits src/main.stet
+  nobody may use survey/snowpack.convert_with_default_density
+
+limits site
+  nobody may use survey/snowpack.convert_with_default_density
+
+limits src/export/main.stet
+  nobody may use survey/snowpack.convert_with_default_density
+```
+
+A command or a page then doesn't build if it asks for the default, whether in its own modules or through a package.
+
+In step 3 you can write `nobody may use other opt-outs` instead. That bans other libraries' opt-outs too. If the build then refuses one that you need, allow just that one with an `only` line in the same block. A new web app with accounts needs `only src/account_mail may use Transport.implement` in its server's block.
+
+**A ban doesn't cover:**
+- A command or a page that's added later, unless a block with the ban covers its path. Go through the steps again whenever you add one, or change a block's path.
+- Your tests, which can still ask for the default.
+- A package that brings its own copy of snowpack under another name, unless the ban is `other opt-outs`.
+- A pit that someone invents, or water that your own code works out.
+
+The steps are for commands and pages, and promise nothing for a library that you build or publish. Don't rely on a `uses` list as a ban. It has to name the function only if the call is in the same module, so `fn main() uses Console` can still get a default through another.
 
 ## A winter summary
 The total adds up every reading, so it counts a stake again on each visit. To follow the snow through the winter, ask the season for a summary. **A stake needs exactly the same name and position each time that it's read,** or it's taken for another stake. A reading's `pit_name` has no part in that, and brings no mark.
@@ -183,7 +214,8 @@ The ranges of depths, thicknesses, densities and spans are checked where your co
 - The finished text of the report and of the summary: that no name can add a line or displace a mark. Generated surveys are compared with a plain version, word by word.
 - That each cell is shown under its heading, whether a viewer takes the line as left-to-right or guesses. Generated names go through a small model of a viewer, with widths as a terminal counts them. Where FriBidi is installed, it checks the report's order for each character of Unicode's first two planes.
 - That the ranges of depths, thicknesses, densities and spans are the ones given above.
-- That a program doesn't build if its limits ban the default and it asks for one, in main's module, in another, or through a package.
+- That a command doesn't build if its limits ban the default and it asks for one, in main's module, in another, or through a package.
+- That [the steps for a ban](#banning-the-default), in either form, stop the default and let `convert` build. They're tried on a project of three commands that has no block, one or several, and on a new web app's server and page. The tests only check the web apps, and slow/ban.sh builds them.
 - That the package offers no function but those on this page, and no field or parameter that you can leave out but `pit_name`, so nothing else could guess a density, a depth or a limit.
 - That 5,000 stakes make a report of under 2 MB, though one of them and their pit have names of 100,000 letters.
 - That a survey of 200,000 stakes and 200 pits is converted, with and without pits' names on the readings, and with all the pits at one site. Every stake is compared with every pit, so the time grows with their product.

@@ -4,12 +4,16 @@
 import itertools
 import re
 import subprocess
+import sys
 import tempfile
 from pathlib import Path
 
 PACKAGE = Path.cwd()
 README = (PACKAGE / "README.md").read_text()
 BANS = "nobody may use survey/snowpack.convert_with_default_density", "nobody may use other opt-outs"
+
+# Building the web apps takes minutes, so it's left to slow/ban.sh. A check applies the same limits.
+WEB_COMMAND = "build" if "--build-web-apps" in sys.argv else "check"
 
 # A module whose `total` makes one call, for a stake with no pit.
 MODULE = """import survey/snowpack { Limits, Position, Stake }
@@ -37,12 +41,23 @@ def covers(path, program):
 
 
 # Returns the text of package.stet once the steps are done.
-def with_ban(text, ban):
-    readme_says(ban)
-    readme_says("put this in your program's package.stet, or add the second line to the `limits` block")
-    if not re.search(r"^limits", text, re.M):
-        return f"{text}\nlimits\n  {ban}\n"
-    return re.sub(r"^limits.*\n", rf"\g<0>  {ban}\n", text, count=1, flags=re.M)
+def with_ban(text, programs, ban):
+    readme_says("If package.stet has no `limits` block, add one with no path.")
+    readme_says("Otherwise add `limits PATH` for each command and page that no block covers.")
+    paths = re.findall(r"^limits ?(.*)", text, re.M)
+    if not paths:
+        text += "\nlimits\n"
+    else:
+        for program in programs:
+            if not any(covers(path, program) for path in paths):
+                text += f"\nlimits {program}\n"
+
+    readme_says(f"Add the line `{BANS[0]}` to every block")
+    readme_says(f"you can write `{BANS[1]}` instead")
+    text = re.sub(r"^limits.*\n", rf"\g<0>  {ban}\n", text, flags=re.M)
+
+    readme_says("Take `convert_with_default_density` out of any `only` line that names it.")
+    return re.sub(r"^  only .*convert_with_default_density\n", "", text, flags=re.M)
 
 
 class Project:
@@ -55,7 +70,7 @@ class Project:
         self.stet("add", PACKAGE, "survey/snowpack").check_returncode()
         self.settings = self.read("package.stet")
 
-        # For the path of each command and page, what `stet build` takes, and its module with `total`.
+        # For the path of each command and page, the arguments that build it, and its module with `total`.
         self.programs = {}
 
     def stet(self, *args):
@@ -70,36 +85,36 @@ class Project:
         (self.top / path).parent.mkdir(parents=True, exist_ok=True)
         (self.top / path).write_text(text)
 
-    def add_program(self, path, source, build_args):
+    def add_program(self, path, source, args):
         module = Path(source).with_name("snow.stet")
         self.write(module, STRICT)
-        self.programs[path] = build_args, module
+        self.programs[path] = args, module
 
     def add_command(self, path):
         self.write(path, 'import ./snow\n\nfn main() { Console.print("{snow.total()}") }\n')
-        self.add_program(path, path, [path])
+        self.add_program(path, path, ["build", path])
 
     def show_total_on_page(self):
         app = "site/src/app.stet"
         screen = 'view Snow() at "/snow" { <p>"{snow.total()}"</p> }\n'
         self.write(app, f"import ./snow\n{self.read(app)}\n{screen}")
-        self.add_program("site", app, [])
+        self.add_program("site", app, [WEB_COMMAND])
 
     def print_total_in_server(self):
         main = "src/main.stet"
         code = self.read(main).replace("fn main() {", 'fn main() {\n  Console.print("{snow.total()}")')
         self.write(main, f"import ./snow\n{code}")
-        self.add_program(main, main, [])
+        self.add_program(main, main, [WEB_COMMAND])
 
     # Expects each program to build as it is, but not if it asks for the default.
     def expect_banned(self, settings):
         self.write("package.stet", settings)
         for path, (args, module) in self.programs.items():
-            built = self.stet("build", *args)
+            built = self.stet(*args)
             assert built.returncode == 0, f"{path} doesn't build under:\n{settings}\n{built.stdout}"
 
             self.write(module, LENIENT)
-            built = self.stet("build", *args)
+            built = self.stet(*args)
             assert built.returncode != 0, f"{path} got the default under:\n{settings}"
             refusal = rf"^{module}:.*error: over-limits:.*convert_with_default_density"
             assert re.search(refusal, built.stdout, re.M), built.stdout
@@ -122,7 +137,7 @@ def test_commands(work):
     for paths in layouts(["", "src", "src/export", *project.programs], project.programs):
         blocks = "".join(f"\nlimits {path}".rstrip() + "\n  may read args\n" for path in paths)
         for ban in BANS:
-            project.expect_banned(with_ban(project.settings + blocks, ban))
+            project.expect_banned(with_ban(project.settings + blocks, project.programs, ban))
 
 
 # The starter has a block for its server and one for its page. Either or both may be missing.
@@ -135,9 +150,31 @@ def test_a_web_app(work):
         for path in missing:
             settings = re.sub(rf"^limits {path}\n(  .*\n)*", "", settings, flags=re.M)
         for ban in BANS:
-            project.expect_banned(with_ban(settings, ban))
+            project.expect_banned(with_ban(settings, project.programs, ban))
+
+
+def test_a_web_app_with_accounts(work):
+    project = Project(work, "web", "full-stack")
+    project.show_total_on_page()
+    project.expect_banned(with_ban(project.settings, project.programs, BANS[0]))
+
+    needed = "only src/account_mail may use Transport.implement"
+    readme_says(needed)
+    settings = with_ban(project.settings, project.programs, BANS[1])
+    project.expect_banned(settings.replace("limits src/main.stet\n", f"limits src/main.stet\n  {needed}\n"))
+
+
+# `other opt-outs` leaves out whatever another line of its block names.
+def test_a_project_that_allowed_the_default(work):
+    project = Project(work)
+    project.add_command("src/main.stet")
+    block = "\nlimits\n  only src/snow may use survey/snowpack.convert_with_default_density\n"
+    for ban in BANS:
+        project.expect_banned(with_ban(project.settings + block, project.programs, ban))
 
 
 with tempfile.TemporaryDirectory() as work:
     test_commands(work)
     test_a_web_app(work)
+    test_a_web_app_with_accounts(work)
+    test_a_project_that_allowed_the_default(work)
