@@ -171,6 +171,28 @@ pub proof fn an_unmarked_figure_is_measured(season: Season, span: Days) {
   }
 }
 
+// A mark is never a false alarm: if each stake is read in each round, and each reading has a pit or
+// is of bare ground, then every figure is there and has no mark.
+pub proof fn a_fully_measured_winter_has_no_mark(season: Season, span: Days) {
+  spec summary = season.winter_summary(span)
+  spec sites = sites_in(season.rows)
+  spec periods = periods_in(season.rows, span)
+
+  require every row in season.rows { row.stake.depth_mm == 0 or row.value?.source is some(:pit(_)) }
+  require every period in periods {
+    every site in sites {
+      any row in season.rows { is_at(row, site) and is_within(row.stake.date, period) }
+    }
+  }
+
+  claim every at, round in summary.rounds {
+    is_unmarked(round.mean?.marks) and (at == 0 or is_unmarked(round.change?.marks))
+  }
+
+  claim season.rows.is_empty() or is_unmarked(summary.peak?.marks)
+  claim every stake in summary.stakes { is_unmarked(stake.peak?.marks) }
+}
+
 // The claims are written in terms of these definitions, which the code above doesn't share.
 
 spec fn lacks_a_value(values: Values, sites: [Site]) -> Bool {

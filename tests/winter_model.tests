@@ -66,8 +66,11 @@ fn stakes_in(rows: [Row]) -> List<Stake> {
 }
 
 fn cell_for(stake: Stake, rows: [Row]) -> Cell? {
-  usable = rows.filter(row => is_same_stake(row.stake, stake) and row.value is not none)
+  usable = rows.filter(
+    row => is_same_stake(row.stake, stake) and (row.value is not none or row.stake.depth_mm == 0)
+  )
   row = try usable.sorted_by(each => each.stake.date).last()
+  if row.stake.depth_mm == 0 { return Cell { mm: 0, date: row.stake.date, is_guess: false } }
   value = try row.value
   Cell { mm: value.water_mm, date: row.stake.date, is_guess: value.source == :default }
 }
