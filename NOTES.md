@@ -15,7 +15,7 @@
 8. Reordering the pits changes no stake's water, unless two pits are equally near it and have the same date.
 9. No name can move a number or a mark from under its heading.
 10. A missed stake never looks like snowfall or melt: if no stake's value differs from one round to the next, the change is 0 or absent.
-11. A figure of the winter summary with no mark rests on pits alone, and lacks no value.
+11. A figure of the winter summary with no mark rests only on pits and bare ground, and lacks no value.
 12. A mean lies between its round's least and greatest values, and no mean is above the winter's peak.
 13. A reading that names no pit gets its site by place and date alone.
 14. Naming a pit for one reading changes no other reading's row.
@@ -39,10 +39,11 @@
 - Whether a pit was really dug is the importer's business.
 - Surveys won't have many thousands of pits, so every stake may be compared with every pit.
 - Depths are in millimetres, densities in kg/m³, and positions in whole metres on a flat grid.
-- A stake on bare ground (depth 0) needs a qualifying pit or the default, like any other.
+- Only a depth of exactly 0 is bare ground, and not snow whose water rounds to 0 mm.
+- A refused reading of snow has no value, so it doesn't replace an earlier reading of bare ground in its round, even on the same date.
 - Names may be empty or repeated. The rows, the total and the report merge no stakes by name.
 - In the winter summary, readings with exactly the same name and position are one stake. Whole names are compared as they were given, so "A1", "a1" and "A1 " are three stakes, and so are names that only look alike once they're shown or cut.
-- A reading that got the default wasn't refused. So it's the stake's value if it's the latest in its round, even where an earlier one there had a pit, and the figures that use it are marked DEFAULT.
+- A reading that got the default wasn't refused. So it's the stake's value if it's the latest in its round, even where an earlier one there had a pit, and unless it's of bare ground, the figures that use it are marked DEFAULT.
 - A change is measured from the round just before, however long ago that was, and never skips a round that has no values.
 - A span has no upper limit.
 - The report shows a control character in a name, such as a newline, as U+FFFD, so that it can't break the table. It does the same with a direction override, and leaves out a name's own invisible direction marks. The rows keep the name as it was given.

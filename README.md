@@ -164,11 +164,14 @@ A2        100        0      200  2027-04-06  PARTIAL
 
 - The span is a whole number of days, 0 or more. Check one from a file with `Days.of(n)`.
 - The first round starts on the earliest reading's date, and takes every reading up to the span's number of days later, inclusive. The next starts with the earliest reading left over. Refused readings count here, and readings may come in any order.
-- A stake's value in a round is the water of its latest reading there that wasn't refused. Of two on one date, the later in the list counts, as a correction.
+- A reading's value is its row's water, and a refused reading has none. **But a reading of depth 0 has the value 0 and brings no mark,** whether its row has a pit, has the default or was refused.
+- A stake's value in a round is that of its latest reading there that has one. Of two on one date, the later in the list counts, as a correction.
 - A mean is rounded half up. A change is the mean gain since the round just before, over only the stakes that have a value in both, and its halves round away from zero. The earliest of equal peaks wins.
-- A figure with no value to work from is none, and has no marks. The text shows it as "-", or as "peak: none". A stake whose readings were all refused is still listed, with the note `REFUSED`.
+- A figure with no value to work from is none, and has no marks. The text shows it as "-", or as "peak: none". A stake with no value in any round is still listed, with the note `REFUSED`.
 - `marks.is_partial`, shown as `PARTIAL`, means that a value is lacking, whether the stake was refused or not read. For a mean, any of the season's stakes lacks one in that round, for a change in either round, and for the winter's peak in any round. For a stake's peak, that stake lacks one in some round.
 - `marks.has_default`, shown as `DEFAULT`, means that a value that the figure uses rests on the default. A peak uses every value that it was chosen among.
+
+**Bare ground is where the summary and the season differ.** Nobody can dig a pit in it, and no density could change its 0 mm, so the summary needs none and can show the final melt. A row gives a density and its source, so it still needs a pit or the default. A reading of depth 0 with no pit is therefore `REFUSED` or `DEFAULT` in the season's report, and makes the total `PARTIAL` or `DEFAULT`, even where the summary has no mark.
 
 ## What's proved
 These hold for every survey. A reading is one `Stake` in your list.
@@ -189,7 +192,8 @@ These hold for every survey. A reading is one `Stake` in your list.
 **The winter summary**
 - Its stakes, rounds, figures and marks follow [its rules](#a-winter-summary), for any span.
 - A missed stake never looks like snowfall or melt, in this sense: if the stakes that have a value in both rounds kept those values, the change is 0 or absent. Missing a stake can still move a mean, a peak, or a change in which other stakes gained or lost. Such a figure is marked `PARTIAL`.
-- A figure with no mark rests on pits alone, and each stake that it covers has a value in each round that it covers. Those pits needn't be the named ones, or the same in each round.
+- A figure with no mark rests only on pits and bare ground, and each stake that it covers has a value in each round that it covers. Those pits needn't be the named ones, or the same in each round.
+- If each stake is read in each round, and each reading has a pit or is of bare ground, then no figure has a mark, and only the first round's change is absent.
 - A mean lies between its round's least and greatest values, and no mean is above the winter's peak.
 
 **The text**

@@ -7,7 +7,7 @@ pub type Days = Int where it >= 0
 // What makes readings one stake. It has nothing to do with the site of a pit.
 data Site { name: Text, position: Position }
 
-// A reading that wasn't refused.
+// A reading that has a value.
 data Reading { date: Date, water_mm: Millimetres, is_default: Bool }
 
 // The dates of a round's first and last readings.
@@ -17,6 +17,15 @@ data Period { from: Date, to: Date }
 type Values = Map<Site, Reading>
 
 fn site_of(row: Row) -> Site { Site { name: row.stake.name, position: row.stake.position } }
+
+// Bare ground holds no water whatever the density, and nobody can dig a pit in it. So it has a
+// value here even if its row was refused, and never rests on the default.
+fn reading_of(row: Row) -> Reading? {
+  date = row.stake.date
+  if row.stake.depth_mm == 0 { return Reading { date, water_mm: 0, is_default: false } }
+  value = try row.value
+  Reading { date, water_mm: value.water_mm, is_default: value.source is :default }
+}
 
 // Lists each stake once, in the order that they first appear.
 fn sites_in(rows: [Row]) -> List<Site> {
@@ -76,8 +85,8 @@ fn values_by_round(rows: [Row], periods: [Period]) -> List<Values> {
   for at, row in rows {
     invariant are_the_values(rounds, rows[..at], periods)
 
-    value = row.value else continue
-    date = row.stake.date
+    reading = reading_of(row) else continue
+    date = reading.date
     site = site_of(row)
 
     // A round's index is the number of rounds after the first that have started by this date.
@@ -86,7 +95,7 @@ fn values_by_round(rows: [Row], periods: [Period]) -> List<Values> {
 
     // A second reading on the same date is a correction, so it replaces the first.
     if values.get(site) is some(held) and held.date.day_number() > date.day_number() { continue }
-    values[site] = Reading { date, water_mm: value.water_mm, is_default: value.source is :default }
+    values[site] = reading
   }
 
   rounds
@@ -169,12 +178,14 @@ spec fn are_the_rounds(periods: [Period], rows: [Row], span: Int) -> Bool {
   }
 }
 
+spec fn is_bare(row: Row) -> Bool { row.stake.depth_mm == 0 }
+
 spec fn could_count(row: Row, site: Site, period: Period) -> Bool {
-  is_at(row, site) and is_within(row.stake.date, period) and row.value is not none
+  is_at(row, site) and is_within(row.stake.date, period) and (is_bare(row) or row.value is not none)
 }
 
-// Of a stake's readings in a round that weren't refused, the latest counts, and of two on one date,
-// the later in the list.
+// Of a stake's readings in a round that are of bare ground or weren't refused, the latest counts,
+// and of two on one date, the later in the list.
 spec fn counts(at: Int, site: Site, period: Period, rows: [Row]) -> Bool {
   0 <= at < rows.size and could_count(rows[at], site, period) and every index, other in rows {
     if could_count(other, site, period) {
@@ -184,10 +195,14 @@ spec fn counts(at: Int, site: Site, period: Period, rows: [Row]) -> Bool {
 }
 
 spec fn is_read_from(reading: Reading, row: Row) -> Bool {
-  row.value is some(value)
-    and reading.date == row.stake.date
-    and reading.water_mm == value.water_mm
-    and reading.is_default == (value.source is :default)
+  reading.date == row.stake.date
+    and if is_bare(row) {
+      reading.water_mm == 0 and not reading.is_default
+    } else {
+      row.value is some(value)
+        and reading.water_mm == value.water_mm
+        and reading.is_default == (value.source is :default)
+    }
 }
 
 spec fn is_the_value(found: Reading?, site: Site, period: Period, rows: [Row]) -> Bool {

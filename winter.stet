@@ -7,7 +7,7 @@ part of snowpack
 // with no value to work from is none.
 pub data Round { from: Date, to: Date, stakes_with_value: Size, mean: Figure?, change: Figure? }
 
-// All the readings that have this name and position. The peak is none if they were all refused.
+// All the readings that have this name and position. The peak is none if none has a value.
 pub data StakeSummary { name: Text, position: Position, peak: Peak? }
 
 // The rounds are in date order, and the stakes in the order that they first appear. The peak is the
@@ -123,7 +123,7 @@ fn stake_peak(history: [Reading], round_count: Size) -> Peak? {
   highest(candidates, round_count)
 }
 
-// A figure with no mark rests on pits alone, and lacks no value.
+// A figure with no mark rests only on pits and bare ground, and lacks no value.
 pub proof fn an_unmarked_figure_is_measured(season: Season, span: Days) {
   spec summary = season.winter_summary(span)
   spec sites = sites_in(season.rows)
@@ -178,7 +178,10 @@ pub proof fn a_fully_measured_winter_has_no_mark(season: Season, span: Days) {
   spec sites = sites_in(season.rows)
   spec periods = periods_in(season.rows, span)
 
-  require every row in season.rows { row.stake.depth_mm == 0 or row.value?.source is some(:pit(_)) }
+  require every row in season.rows {
+    row.stake.depth_mm == 0 or row.value?.source is some(:pit(_))
+  }
+
   require every period in periods {
     every site in sites {
       any row in season.rows { is_at(row, site) and is_within(row.stake.date, period) }
@@ -191,6 +194,22 @@ pub proof fn a_fully_measured_winter_has_no_mark(season: Season, span: Days) {
 
   claim season.rows.is_empty() or is_unmarked(summary.peak?.marks)
   claim every stake in summary.stakes { is_unmarked(stake.peak?.marks) }
+
+  spec values = values_by_round(season.rows, periods)
+  prove every at in 0..values.size { is_whole_and_measured(values[at], sites) } by {
+    measured_readings_fill_a_round(values, season.rows, periods, sites, at)
+  }
+
+  prove every at, round in summary.rounds {
+    is_unmarked(round.mean?.marks) and (at == 0 or is_unmarked(round.change?.marks))
+  } by {
+    whole_rounds_have_no_mark(round, at, values, sites)
+  }
+
+  prove every at, stake in summary.stakes { is_unmarked(stake.peak?.marks) } by {
+    prove is_the_stake_peak(stake.peak, sites[at], values)
+    prove values.size > 0 and values[0].has(sites[at])
+  }
 }
 
 // The claims are written in terms of these definitions, which the code above doesn't share.
@@ -260,10 +279,11 @@ spec fn is_unmarked(found: Marks?) -> Bool {
   found is some(marks) and not marks.is_partial and not marks.has_default
 }
 
-// Whether the stake has a value in the round, from a row that has a pit.
+// Whether the stake has a value in the round, from a row that has a pit or is of bare ground.
 spec fn is_measured(site: Site, period: Period, rows: [Row]) -> Bool {
   any at, row in rows {
-    counts(at, site, period, rows) and row.value?.source is some(:pit(_))
+    counts(at, site, period, rows)
+      and (row.stake.depth_mm == 0 or row.value?.source is some(:pit(_)))
   }
 }
 

@@ -82,3 +82,34 @@ proof fn an_unmarked_change_has_no_gap_or_guess(
     and has_no_gap_or_guess(values[at - 1], sites)
     and has_no_gap_or_guess(values[at], sites)
 }
+
+spec fn is_whole_and_measured(values: Values, sites: [Site]) -> Bool {
+  sites.size > 0
+    and not lacks_a_value(values, sites)
+    and every _, reading in values { not reading.is_default }
+}
+
+proof fn measured_readings_fill_a_round(
+  values: [Values],
+  rows: [Row],
+  periods: [Period],
+  sites: [Site],
+  at: Int,
+) {
+  require are_the_values(values, rows, periods), 0 <= at < values.size, sites.size > 0
+  require every row in rows { is_bare(row) or row.value?.source is some(:pit(_)) }
+  require every site in sites {
+    any row in rows { is_at(row, site) and is_within(row.stake.date, periods[at]) }
+  }
+
+  claim is_whole_and_measured(values[at], sites)
+}
+
+proof fn whole_rounds_have_no_mark(round: Round, at: Int, values: [Values], sites: [Site]) {
+  require has_the_figures(round, at, values, sites)
+  require every each in values { is_whole_and_measured(each, sites) }
+
+  claim is_unmarked(round.mean?.marks) and (at == 0 or is_unmarked(round.change?.marks))
+
+  prove values[at].has(sites[0]) and (at == 0 or values[at - 1].has(sites[0]))
+}

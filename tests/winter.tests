@@ -172,7 +172,7 @@ test "the deepest snow can fall and melt" {
   ])
 
   summary = season_of(stakes, 1000).winter_summary(0)
-  expect means(summary) == ["0 DEFAULT", "4294967295 DEFAULT", "0 DEFAULT"]
+  expect means(summary) == ["0", "4294967295 DEFAULT", "0"]
   expect changes(summary) == ["none", "4294967295 DEFAULT", "-4294967295 DEFAULT"]
 }
 
