@@ -1,8 +1,7 @@
 # Notes
 
 ## Open questions about the spec
-- **Should a named pit count when it's too far away, or too many days apart?** The ticket that added names says that a reading takes its density from the pit that it names, and doesn't mention the limits. SPEC.md and rule 1 forbid a pit outside them, so they win. If no pit of that name qualifies, the reading is converted as if it gave none. If it then gets another pit, its line ends with "(not the named pit)".
-- **May a program that takes a `Stake` apart field by field need one edit?** That ticket asks that programs still build unchanged, and that each row keeps the name. Keeping it takes a new field, and Stet refuses a pattern such as `Stake { name, position, date, depth_mm }` until it lists that field or ends with `..`. Code that makes stakes or reads their fields builds as it is.
+None.
 
 ## What must always hold
 1. A stake never gets its density from a pit that's too far away or too many days apart, even if its reading names that pit.

@@ -132,7 +132,7 @@ In step 3 you can write `nobody may use other opt-outs` instead. That bans other
 The steps are for commands and pages, and promise nothing for a library that you build or publish. Don't rely on a `uses` list as a ban. It has to name the function only if the call is in the same module, so `fn main() uses Console` can still get a default through another.
 
 ## A winter summary
-The total adds up every reading, so it counts a stake again on each visit. To follow the snow through the winter, ask the season for a summary. **A stake needs exactly the same name and position each time that it's read,** or it's taken for another stake. A reading's `pit_name` has no part in that, and brings no mark.
+The total adds up every reading, so it counts a stake again on each visit. To follow the snow through the winter, ask the season for a summary. **A stake needs exactly the same name and position each time that it's read,** or it's taken for another stake. **Different stakes need different names or positions.** Positions are whole metres, so two unnamed readings in one metre on one day count as a correction: the summary keeps only the later in the list, with no mark. A reading's `pit_name` has no part in that, and brings no mark.
 
 ```stet
 summary = season.winter_summary(2)  // A round takes the readings up to 2 days after its first.
