@@ -205,11 +205,6 @@ pub proof fn a_fully_measured_winter_has_no_mark(season: Season, span: Days) {
   } by {
     whole_rounds_have_no_mark(round, at, values, sites)
   }
-
-  prove every at, stake in summary.stakes { is_unmarked(stake.peak?.marks) } by {
-    prove is_the_stake_peak(stake.peak, sites[at], values)
-    prove values.size > 0 and values[0].has(sites[at])
-  }
 }
 
 // The claims are written in terms of these definitions, which the code above doesn't share.

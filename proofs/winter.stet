@@ -110,6 +110,4 @@ proof fn whole_rounds_have_no_mark(round: Round, at: Int, values: [Values], site
   require every each in values { is_whole_and_measured(each, sites) }
 
   claim is_unmarked(round.mean?.marks) and (at == 0 or is_unmarked(round.change?.marks))
-
-  prove values[at].has(sites[0]) and (at == 0 or values[at - 1].has(sites[0]))
 }
