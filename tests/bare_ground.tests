@@ -1,25 +1,15 @@
 // A winter that's followed until the snow has gone, when nobody can dig a pit.
-import snowpack { Density, Layer, Limits, Millimetres, Pit, Position, Season, Stake }
-import time { Date }
+import snowpack { Density, Millimetres, Pit, Stake }
+import ./helpers { any_default, at, pit, reading, season_of }
 
-fn on(day: Str) -> Date { Date.parse("2027-{day}") else panic("2027 has no {day}") }
+fn a1(day: Str, depth_mm: Millimetres) -> Stake { reading("A1", at(-10), day, depth_mm) }
 
-fn at(east_m: i32) -> Position { Position { east_m, north_m: 0 } }
-
-fn a1(day: Str, depth_mm: Millimetres) -> Stake {
-  Stake { name: "A1", position: at(-10), date: on(day), depth_mm }
-}
-
-fn season_of(stakes: [Stake], default: Density?) -> Season {
-  layers = [Layer { thickness_mm: 1000, density: 300 }]
-  pits = [Pit("P", at(0), on("01-05"), layers), Pit("P", at(0), on("02-08"), layers)]
-  limits = Limits { max_distance_m: 250, max_days: 3 }
-  density = default else return snowpack.convert(stakes, pits, limits)
-  snowpack.convert_with_default_density(stakes, pits, limits, density)
+fn pits() -> List<Pit> {
+  [pit("P", at(0), "01-05", 300), pit("P", at(0), "02-08", 300)]
 }
 
 fn summary_of(stakes: [Stake], default: Density?) -> Text {
-  season_of(stakes, default).winter_summary(2).report()
+  season_of(stakes, pits(), default).winter_summary(2).report()
 }
 
 fn winter(may_depth_mm: Millimetres) -> List<Stake> {
@@ -27,7 +17,7 @@ fn winter(may_depth_mm: Millimetres) -> List<Stake> {
 }
 
 test "bare ground shows the melt and brings no mark, with or without a default" {
-  expect summary_of(winter(0), each(none, 300)) == """
+  expect summary_of(winter(0), any_default()) == """
     from        to          stakes  mean mm  change mm  note
     2027-01-05  2027-01-05     1/1      300          -
     2027-02-08  2027-02-08     1/1      450       +150
@@ -40,10 +30,10 @@ test "bare ground shows the melt and brings no mark, with or without a default" 
 }
 
 test "its row and the total still need a pit or the default" {
-  strict = season_of(winter(0), none)
+  strict = season_of(winter(0), pits())
   expect strict.refused() == [a1("05-20", 0)] and strict.total == :partial(750)
 
-  lenient = season_of(winter(0), 300)
+  lenient = season_of(winter(0), pits(), 300)
   expect lenient.rows[2].value?.source == :default and lenient.total == :with_default(750, 0)
 }
 
@@ -66,7 +56,7 @@ test "a millimetre of snow isn't bare ground, though its water rounds to 0" {
 }
 
 test "bare ground replaces an earlier reading in its round" {
-  expect summary_of([a1("01-08", 700), a1("01-09", 0)], each(none, 300)) == """
+  expect summary_of([a1("01-08", 700), a1("01-09", 0)], any_default()) == """
     from        to          stakes  mean mm  change mm  note
     2027-01-08  2027-01-09     1/1        0          -
     peak: 0 mm in the round from 2027-01-08
@@ -77,7 +67,7 @@ test "bare ground replaces an earlier reading in its round" {
 }
 
 test "bare ground hides no other stake's marks" {
-  a2 = Stake { name: "A2", position: at(100), date: on("05-20"), depth_mm: 400 }
+  a2 = reading("A2", at(100), "05-20", 400)
   lines = summary_of(winter(0) + [a2], 300).lines()
   expect lines[3]
     == "2027-05-20  2027-05-20     2/2       60       -450  mean DEFAULT, change PARTIAL"
@@ -85,7 +75,7 @@ test "bare ground hides no other stake's marks" {
 }
 
 test "a stake that was only ever bare peaks at 0, and isn't shown as refused" {
-  expect summary_of([a1("05-20", 0)], each(none, 300))
+  expect summary_of([a1("05-20", 0)], any_default())
     .ends_with("\nA1        -10        0        0  2027-05-20")
 }
 

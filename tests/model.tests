@@ -1,6 +1,7 @@
 // Compares the package, as its users see it, with a plain version that shares none of its code.
 import snowpack { Density, Layer, Limits, Position, Row, Stake }
 import time { Date }
+import ./helpers { season_of }
 
 // The world is small, so that ties and pits that are exactly at a limit are common.
 type Small = Int where 0 <= it <= 5
@@ -106,15 +107,9 @@ fn answer_in(row: Row) -> Answer? {
   }
 }
 
-fn season_of(readings: [Reading], digs: [Dig], reach: Reach, default: Density?) -> snowpack.Season {
-  stakes = readings.map(stake_of)
-  pits = digs.map(pit_of)
+fn converted(readings: [Reading], digs: [Dig], reach: Reach, default: Density?) -> snowpack.Season {
   limits = Limits { max_distance_m: u32(reach.distance), max_days: u32(reach.days) }
-  if default is some(density) {
-    snowpack.convert_with_default_density(stakes, pits, limits, density)
-  } else {
-    snowpack.convert(stakes, pits, limits)
-  }
+  season_of(readings.map(stake_of), digs.map(pit_of), default, limits)
 }
 
 test "a season agrees with the plain version" (
@@ -123,7 +118,7 @@ test "a season agrees with the plain version" (
   reach: Reach,
   default: Density?,
 ) {
-  season = season_of(readings, digs, reach, default)
+  season = converted(readings, digs, reach, default)
   expected = readings.map(reading => model(reading, digs, reach, default))
   expect season.rows.map(row => row.stake) == readings.map(stake_of)
   expect season.rows.map(answer_in) == expected
@@ -183,6 +178,6 @@ test "the report's text agrees with the plain version" (
   }
 
   expected.push("season total: {total} mm{note}")
-  report = season_of(readings, digs, reach, default).report()
+  report = converted(readings, digs, reach, default).report()
   expect report.lines().map(line => line.words().list().join(" ")) == expected
 }

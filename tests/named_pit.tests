@@ -1,36 +1,16 @@
 // Readings that name their pit, on a line from a meadow into a forest.
-import snowpack { Density, Layer, Limits, Pit, Position, Row, Season, Stake, WinterSummary }
-import time { Date }
+import snowpack { Density, Pit, Row, Season, Stake, WinterSummary }
+import ./helpers { any_default, at, in_any_order, on, pit, reading, season_of, water_of }
 
-fn on(day: Str) -> Date { Date.parse("2027-{day}") else panic("2027 has no {day}") }
+fn meadow() -> Pit { pit("meadow", at(0), "01-05", 340) }
 
-fn at(east_m: i32) -> Position { Position { east_m, north_m: 0 } }
+fn forest() -> Pit { pit("forest", at(200), "01-05", 260) }
 
-fn pit(name: Str, east_m: i32, day: Str, density: Density) -> Pit {
-  Pit(name, at(east_m), on(day), [Layer { thickness_mm: 1000, density }])
-}
+fn f1(take pit_name: Text?) -> Stake { reading("F1", at(60), "01-05", 1200, pit_name) }
 
-fn meadow() -> Pit { pit("meadow", 0, "01-05", 340) }
+fn m1() -> Stake { reading("M1", at(10), "01-05", 1000) }
 
-fn forest() -> Pit { pit("forest", 200, "01-05", 260) }
-
-fn f1(take pit_name: Text?) -> Stake {
-  Stake { name: "F1", position: at(60), date: on("01-05"), depth_mm: 1200, pit_name }
-}
-
-fn m1() -> Stake {
-  Stake { name: "M1", position: at(10), date: on("01-05"), depth_mm: 1000 }
-}
-
-fn season_of(stakes: [Stake], pits: [Pit], default: Density? = none) -> Season {
-  limits = Limits { max_distance_m: 250, max_days: 3 }
-  density = default else return snowpack.convert(stakes, pits, limits)
-  snowpack.convert_with_default_density(stakes, pits, limits, density)
-}
-
-fn any_default() -> Density? { each(none, 300) }
-
-fn water_in(row: Row) -> Text {
+fn described(row: Row) -> Text {
   value = row.value else return "refused"
   match value.source {
     :pit(used) => "{value.water_mm} from {used.name} of {used.date}"
@@ -40,7 +20,7 @@ fn water_in(row: Row) -> Text {
 
 // What F1 gets if it names the forest.
 fn forest_water(pits: [Pit], default: Density?) -> Text {
-  water_in(season_of([f1("forest")], pits, default).rows[0])
+  described(season_of([f1("forest")], pits, default).rows[0])
 }
 
 test "a reading gets the pit that it names, though another is nearer" {
@@ -54,61 +34,59 @@ test "a reading gets the pit that it names, though another is nearer" {
 
 test "a reading that names no pit gets the nearest" {
   season = season_of([f1(none), m1()], [meadow(), forest()], any_default())
-  expect water_in(season.rows[0]) == "408 from meadow of 2027-01-05"
+  expect described(season.rows[0]) == "408 from meadow of 2027-01-05"
   expect season.total == :complete(748)
 }
 
 test "the named pit wins though another is both nearer and closer in date" {
-  expect forest_water([meadow(), pit("forest", 200, "01-07", 260)], any_default())
+  expect forest_water([meadow(), pit("forest", at(200), "01-07", 260)], any_default())
     == "312 from forest of 2027-01-07"
 }
 
 test "of the pits that share the name, the closest in date is used, however they're listed" {
-  var left: List<Pit> = [
+  var pits = in_any_order([
     meadow(),
-    pit("forest", 200, "01-03", 250),
-    pit("forest", 200, "01-04", 260),
-    pit("forest", 200, "01-06", 280),
-  ]
+    pit("forest", at(200), "01-03", 250),
+    pit("forest", at(200), "01-04", 260),
+    pit("forest", at(200), "01-06", 280),
+  ])
 
-  var pits = List<Pit>()
-  while not left.is_empty() { pits.push(left.remove(each(0..left.size))) }
   expect forest_water(pits, none) == "312 from forest of 2027-01-04"
 
-  pits.insert(each(0..=4), pit("forest", 150, "01-08", 270))
+  pits.insert(each(0..=4), pit("forest", at(150), "01-08", 270))
   expect forest_water(pits, none) == "312 from forest of 2027-01-04"
 }
 
 test "a name that no pit has changes no value, and stays in its row" {
   name: Text = each("Forest", "forest ", "fores", "")
   season = season_of([f1(name), m1()], [meadow(), forest()], any_default())
-  expect water_in(season.rows[0]) == "408 from meadow of 2027-01-05"
+  expect described(season.rows[0]) == "408 from meadow of 2027-01-05"
   expect season.rows[0].stake.pit_name == name
   expect season.total == :complete(748)
 }
 
 test "a named pit counts up to each limit" {
   (east_m, day) = each((310, "01-05"), (200, "01-02"), (200, "01-08"))
-  expect forest_water([meadow(), pit("forest", i32(east_m), day, 260)], any_default())
+  expect forest_water([meadow(), pit("forest", at(i32(east_m)), day, 260)], any_default())
     == "312 from forest of 2027-{day}"
 }
 
 test "a named pit that's outside a limit is never used" {
   (east_m, day) = each((311, "01-05"), (200, "01-01"), (200, "01-09"))
-  outside = pit("forest", i32(east_m), day, 260)
+  outside = pit("forest", at(i32(east_m)), day, 260)
   expect forest_water([meadow(), outside], any_default()) == "408 from meadow of 2027-01-05"
   expect forest_water([outside], none) == "refused"
   expect forest_water([outside], 300) == "360 by default"
 }
 
 test "a nearer pit of the name that's too old doesn't hide one that qualifies" {
-  expect forest_water([pit("forest", 60, "01-01", 200), meadow(), forest()], any_default())
+  expect forest_water([pit("forest", at(60), "01-01", 200), meadow(), forest()], any_default())
     == "312 from forest of 2027-01-05"
 }
 
 test "a pit with an empty name is preferred only by a reading that gives that name" {
-  season = season_of([f1(""), f1(none)], [meadow(), pit("", 200, "01-05", 260)])
-  expect season.rows.map(row => row.value?.water_mm) == [312, 408]
+  season = season_of([f1(""), f1(none)], [meadow(), pit("", at(200), "01-05", 260)])
+  expect water_of(season) == [312, 408]
 }
 
 // The last cell of each stake's line.
@@ -133,13 +111,13 @@ test "naming the pit that would be used anyway changes nothing in the report" {
 }
 
 test "the report shows when the named pit was outside a limit" {
-  outside = each(pit("forest", 311, "01-05", 260), pit("forest", 200, "01-09", 260))
+  outside = each(pit("forest", at(311), "01-05", 260), pit("forest", at(200), "01-09", 260))
   expect sources_in(season_of([f1("forest")], [meadow(), outside], any_default()))
     == ["pit meadow of 2027-01-05 (not the named pit)"]
 }
 
 test "a reading that got no pit at all has no note about its name" {
-  r1 = Stake { name: "R1", position: at(900), date: on("01-05"), depth_mm: 1000, pit_name: "ridge" }
+  r1 = reading("R1", at(900), "01-05", 1000, "ridge")
   stakes = [f1("forest"), m1(), r1]
 
   strict = season_of(stakes, [meadow(), forest()])
@@ -147,7 +125,7 @@ test "a reading that got no pit at all has no note about its name" {
   expect strict.refused() == [r1]
 
   lenient = season_of(stakes, [meadow(), forest()], 300)
-  expect water_in(lenient.rows[2]) == "300 by default" and sources_in(lenient)[2] == "DEFAULT"
+  expect described(lenient.rows[2]) == "300 by default" and sources_in(lenient)[2] == "DEFAULT"
   expect lenient.total == :with_default(952, 300) and lenient.rows[2].stake == r1
 }
 
@@ -157,9 +135,9 @@ test "names that the report shows alike are still told apart" {
     each((long, ["1", "2", "3"], "é".repeat(59) + "…"), ("P", ["\n", "\r", "\t"], "P\u{fffd}"))
 
   names = endings.map(ending => "{start}{ending}")
-  pits = [pit(names[0], 0, "01-05", 340), pit(names[1], 200, "01-05", 260)]
+  pits = [pit(names[0], at(0), "01-05", 340), pit(names[1], at(200), "01-05", 260)]
   season = season_of([f1(names[1]), f1(names[2])], pits)
-  expect season.rows.map(row => row.value?.water_mm) == [312, 408]
+  expect water_of(season) == [312, 408]
   expect season.rows.map(row => row.stake.pit_name) == [names[1], names[2]]
   expect sources_in(season)
     == ["pit {shown} of 2027-01-05", "pit {shown} of 2027-01-05 (not the named pit)"]
@@ -174,7 +152,7 @@ fn winter_with(take pit_name: Text?) -> WinterSummary {
     Stake { ..m1(), date: on("02-08"), depth_mm: 1300 },
   ]
 
-  season_of(stakes, [meadow(), forest(), pit("meadow", 0, "02-08", 380)]).winter_summary(2)
+  season_of(stakes, [meadow(), forest(), pit("meadow", at(0), "02-08", 380)]).winter_summary(2)
 }
 
 test "a stake that names a pit on one visit is still one stake in the winter summary" {

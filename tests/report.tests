@@ -1,7 +1,7 @@
 // Checks the report as a reader sees it, in a viewer that reorders right-to-left text.
-import snowpack { Layer, Limits, Pit, Position, Season, Stake }
-import time { Date }
+import snowpack { Layer, Pit, Season }
 import unicode
+import ./helpers { at, on, pit, reading, season_of }
 
 // The bidirectional classes of UAX #9 that these tests use: L, R, AL, EN, AN, ES and the neutrals.
 type Class = left | right | arabic | digit | arabic_digit | hyphen | neutral
@@ -94,24 +94,16 @@ test "the viewer reorders a line as Unicode says" {
 
 // README.md's example, with other names. `wanted` is the pit that the first stake names.
 fn example(first: Str, second: Str, pit_name: Str, wanted: Text? = none) -> Season {
-  date = Date { year: 2027, month: 1, day: 5 }
-  pit = Pit(pit_name, Position { east_m: 0, north_m: 0 }, date, [
+  meadow = Pit(pit_name, at(0), on("01-05"), [
     Layer { thickness_mm: 300, density: 180 },
     Layer { thickness_mm: 900, density: 340 },
   ])
 
   stakes = [
-    Stake {
-      name: first,
-      position: Position { east_m: 30, north_m: 40 },
-      date,
-      depth_mm: 1215,
-      pit_name: wanted,
-    },
-    Stake { name: second, position: Position { east_m: 900, north_m: 0 }, date, depth_mm: 980 },
+    reading(first, at(30, 40), "01-05", 1215, wanted),
+    reading(second, at(900), "01-05", 980),
   ]
-
-  snowpack.convert(stakes, [pit], Limits { max_distance_m: 250, max_days: 3 })
+  season_of(stakes, [meadow])
 }
 
 test "Hebrew and Arabic names leave the numbers under their headings" {
@@ -176,22 +168,22 @@ fn displayed_alone(name: Name) -> Text {
 test "whatever the names, each cell is shown under its heading" (
   first: Name,
   second: Name,
-  pit: Name,
+  pit_name: Name,
   viewer: Viewer,
 ) {
   names: List<Text> = ["stake", displayed_alone(first), displayed_alone(second)]
   width = names.map(name => unicode.display_width(name)).max() else panic("there are three")
   padded = names.map(name => unicode.pad_end(name, width))
-  lines = example(text_of(first), text_of(second), text_of(pit)).report().lines()
+  lines = example(text_of(first), text_of(second), text_of(pit_name)).report().lines()
   expect lines.map(line => displayed(line, viewer)) == [
     "{padded[0]}  date        depth mm  kg/m³  water mm  source",
-    "{padded[1]}  2027-01-05      1215    300       365  pit {displayed_alone(pit)} of 2027-01-05",
+    "{padded[1]}  2027-01-05      1215    300       365  pit {displayed_alone(pit_name)} of 2027-01-05",
     "{padded[2]}  2027-01-05       980      -         -  REFUSED: no qualifying pit",
     "season total: 365 mm (PARTIAL: refused stakes are left out)",
   ]
 
   // Only a line with a right-to-left name may have a direction mark.
-  for index, pieces in [[], first + pit, second, List<Piece>()] {
+  for index, pieces in [[], first + pit_name, second, List<Piece>()] {
     if lines[index].char_list().any(c => c.is_unsafe_to_print()) {
       expect pieces.any(piece => piece.is_right_to_left)
     }
@@ -200,11 +192,11 @@ test "whatever the names, each cell is shown under its heading" (
 
 test "whatever the names, the note on a pit that wasn't named is shown last on its line" (
   first: Name,
-  pit: Name,
+  pit_name: Name,
   viewer: Viewer,
 ) {
-  unnamed = example(text_of(first), "A2", text_of(pit)).report()
-  misspelt = example(text_of(first), "A2", text_of(pit), "{text_of(pit)}x").report()
+  unnamed = example(text_of(first), "A2", text_of(pit_name)).report()
+  misspelt = example(text_of(first), "A2", text_of(pit_name), "{text_of(pit_name)}x").report()
   var expected = unnamed.lines().map(line => displayed(line, viewer))
   expected[1].add(" (not the named pit)")
   expect misspelt.lines().map(line => displayed(line, viewer)) == expected
@@ -223,13 +215,13 @@ test "a name of 60 code points is shown whole, and a longer one is cut" {
 test "however long the names, they add little to any line" (
   first: Text,
   second: Text,
-  pit: Text,
+  pit_name: Text,
   times: u8,
 ) {
   // That's two names, two direction marks, and padding to the width of 60 wide characters.
   most_added = 2 * 60 + 2 + 120
   unnamed = example("", "", "").report()
-  named = example(first.repeat(times), second.repeat(times), pit.repeat(times)).report()
+  named = example(first.repeat(times), second.repeat(times), pit_name.repeat(times)).report()
   for index, line in named.lines() {
     expect line.char_count() <= unnamed.lines()[index].char_count() + most_added
   }
@@ -237,16 +229,8 @@ test "however long the names, they add little to any line" (
 
 // The lines of the stakes' table in a winter summary, where the second stake is refused.
 fn summary_lines(first: Str, second: Str) -> List<Text> {
-  date = Date { year: 2027, month: 1, day: 5 }
-  pit = Pit("P", Position { east_m: 0, north_m: 0 }, date, [
-    Layer { thickness_mm: 1, density: 200 },
-  ])
-  stakes = [
-    Stake { name: first, position: Position { east_m: 10, north_m: 0 }, date, depth_mm: 800 },
-    Stake { name: second, position: Position { east_m: -900, north_m: 0 }, date, depth_mm: 400 },
-  ]
-
-  season = snowpack.convert(stakes, [pit], Limits { max_distance_m: 250, max_days: 3 })
+  stakes = [reading(first, at(10), "01-05", 800), reading(second, at(-900), "01-05", 400)]
+  season = season_of(stakes, [pit("P", at(0), "01-05", 200)])
   season.winter_summary(2).report().lines()[4..].map(line => "{line}")
 }
 

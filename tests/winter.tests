@@ -1,29 +1,19 @@
 // The winter summary, on a line of two stakes with three pits.
-import snowpack {
-  Days, Density, Figure, Layer, Limits, Marks, Millimetres, Pit, Position, Season, Stake,
-  WinterSummary,
-}
-import time { Date }
+import snowpack { Days, Density, Figure, Marks, Millimetres, Season, Stake, WinterSummary }
+import ./helpers { at, pit, reading, season_of }
 
-fn on(day: Str) -> Date { Date.parse("2027-{day}") else panic("2027 has no {day}") }
+fn a1(day: Str, depth_mm: Millimetres) -> Stake { reading("A1", at(10), day, depth_mm) }
 
-fn reading(name: Str, east_m: i32, day: Str, depth_mm: Millimetres) -> Stake {
-  Stake { name, position: Position { east_m, north_m: 0 }, date: on(day), depth_mm }
-}
+fn a2(day: Str, depth_mm: Millimetres) -> Stake { reading("A2", at(100), day, depth_mm) }
 
-fn a1(day: Str, depth_mm: Millimetres) -> Stake { reading("A1", 10, day, depth_mm) }
-
-fn a2(day: Str, depth_mm: Millimetres) -> Stake { reading("A2", 100, day, depth_mm) }
-
-fn pit(day: Str, density: Density) -> Pit {
-  Pit("P", Position { east_m: 0, north_m: 0 }, on(day), [Layer { thickness_mm: 1000, density }])
-}
-
-fn season_of(stakes: [Stake], default: Density? = none) -> Season {
-  pits = [pit("01-05", 200), pit("02-08", 300), pit("04-06", 400)]
-  limits = Limits { max_distance_m: 250, max_days: 3 }
-  density = default else return snowpack.convert(stakes, pits, limits)
-  snowpack.convert_with_default_density(stakes, pits, limits, density)
+// The season of these readings, with a pit in January, in February and in April.
+fn winter_of(stakes: [Stake], default: Density? = none) -> Season {
+  pits = [
+    pit("P", at(0), "01-05", 200),
+    pit("P", at(0), "02-08", 300),
+    pit("P", at(0), "04-06", 400),
+  ]
+  season_of(stakes, pits, default)
 }
 
 fn three_visits() -> List<Stake> {
@@ -42,7 +32,7 @@ fn rereadings() -> List<Stake> {
 }
 
 fn rounds_of(stakes: [Stake], span: Days) -> List<Text> {
-  season_of(stakes)
+  winter_of(stakes)
     .winter_summary(span).rounds
     .map(round => "{round.from} {round.to} {round.stakes_with_value}")
 }
@@ -69,12 +59,12 @@ test "a refused reading counts toward a round's dates, but gives no value" {
 }
 
 test "a stake is a name and a position, and is listed where it first appears" {
-  stakes = season_of([
+  stakes = winter_of([
     a2("02-08", 600),
-    reading("A1", -900, "01-05", 400),
+    reading("A1", at(-900), "01-05", 400),
     a1("01-05", 800),
     a2("01-05", 400),
-    reading("a1", 10, "01-05", 800),
+    reading("a1", at(10), "01-05", 800),
   ]).winter_summary(2).stakes
 
   expect stakes.map(stake => "{stake.name} {stake.position.east_m}")
@@ -96,7 +86,7 @@ fn changes(summary: WinterSummary) -> List<Text> {
 }
 
 test "each round has a mean, and each but the first a change" {
-  summary = season_of(each(three_visits(), three_visits().reversed())).winter_summary(2)
+  summary = winter_of(each(three_visits(), three_visits().reversed())).winter_summary(2)
   expect means(summary) == ["120", "315", "300"]
   expect changes(summary) == ["none", "195", "-15"]
 }
@@ -106,7 +96,7 @@ fn missing_a2_in_february() -> List<Stake> {
 }
 
 test "a missed stake is left out of the changes, and marks them and its round's mean" {
-  season = season_of(missing_a2_in_february())
+  season = winter_of(missing_a2_in_february())
   summary = season.winter_summary(2)
   expect summary.rounds.map(round => round.stakes_with_value) == [2, 1, 2]
   expect means(summary) == ["120", "450 PARTIAL", "300"]
@@ -118,27 +108,27 @@ test "a missed stake is left out of the changes, and marks them and its round's 
 fn with_march() -> List<Stake> { three_visits() + [a1("03-08", 1800), a2("03-08", 700)] }
 
 test "a round with no values has no figures, and the next has no change" {
-  summary = season_of(with_march()).winter_summary(2)
+  summary = winter_of(with_march()).winter_summary(2)
   expect summary.rounds[2].stakes_with_value == 0
   expect means(summary) == ["120", "315", "none", "300"]
   expect changes(summary) == ["none", "195", "none", "none"]
 }
 
 test "a default marks its round's mean, and the changes on both sides" {
-  summary = season_of(with_march(), 100).winter_summary(2)
+  summary = winter_of(with_march(), 100).winter_summary(2)
   expect means(summary) == ["120", "315", "125 DEFAULT", "300"]
   expect changes(summary) == ["none", "195", "-190 DEFAULT", "175 DEFAULT"]
 }
 
 test "a default that a change leaves out doesn't mark it" {
-  far = reading("far", 900, "02-08", 1000)
-  summary = season_of([a1("01-05", 800), a1("02-08", 1500), far], 100).winter_summary(2)
+  far = reading("far", at(900), "02-08", 1000)
+  summary = winter_of([a1("01-05", 800), a1("02-08", 1500), far], 100).winter_summary(2)
   expect means(summary) == ["160 PARTIAL", "275 DEFAULT"]
   expect changes(summary) == ["none", "290 PARTIAL"]
 }
 
 test "a stake's latest reading in a round counts, and of two on one date, the later in the list" {
-  season = season_of(rereadings())
+  season = winter_of(rereadings())
   expect season.total == :complete(540)
   expect means(season.winter_summary(2)) == ["100", "140"]
   expect changes(season.winter_summary(2)) == ["none", "40"]
@@ -148,8 +138,8 @@ test "a stake's latest reading in a round counts, and of two on one date, the la
 
 test "a later reading replaces a measured one if it got the default, but not if it was refused" {
   stakes = [a1("01-08", 700), a1("01-09", 900)]
-  expect means(season_of(stakes).winter_summary(2)) == ["140"]
-  expect means(season_of(stakes, 100).winter_summary(2)) == ["90 DEFAULT"]
+  expect means(winter_of(stakes).winter_summary(2)) == ["140"]
+  expect means(winter_of(stakes, 100).winter_summary(2)) == ["90 DEFAULT"]
 }
 
 fn one_small_bump() -> List<Stake> {
@@ -160,7 +150,7 @@ fn one_small_bump() -> List<Stake> {
 }
 
 test "half a millimetre rounds up in a mean, and away from zero in a change" {
-  summary = season_of(one_small_bump()).winter_summary(0)
+  summary = winter_of(one_small_bump()).winter_summary(0)
   expect means(summary) == ["100", "101", "100", "100"]
   expect changes(summary) == ["none", "1", "-1", "0"]
 }
@@ -171,7 +161,7 @@ test "the deepest snow can fall and melt" {
     a2(day, depth_mm),
   ])
 
-  summary = season_of(stakes, 1000).winter_summary(0)
+  summary = winter_of(stakes, 1000).winter_summary(0)
   expect means(summary) == ["0", "4294967295 DEFAULT", "0"]
   expect changes(summary) == ["none", "4294967295 DEFAULT", "-4294967295 DEFAULT"]
 }
@@ -184,45 +174,45 @@ fn peaks(summary: WinterSummary) -> List<Text> {
 }
 
 test "the winter and each stake have a peak" {
-  expect peaks(season_of(three_visits()).winter_summary(2))
+  expect peaks(winter_of(three_visits()).winter_summary(2))
     == ["315 2027-02-08", "450 2027-02-08", "200 2027-04-06"]
 }
 
 test "a missed reading marks the winter's peak and that stake's, and no other" {
-  expect peaks(season_of(missing_a2_in_february()).winter_summary(2))
+  expect peaks(winter_of(missing_a2_in_february()).winter_summary(2))
     == ["450 2027-02-08 PARTIAL", "450 2027-02-08", "200 2027-04-06 PARTIAL"]
 }
 
 test "a refusal or a default marks a peak, even one in another round" {
   (season, mark) =
-    each((season_of(with_march()), "PARTIAL"), (season_of(with_march(), 100), "DEFAULT"))
+    each((winter_of(with_march()), "PARTIAL"), (winter_of(with_march(), 100), "DEFAULT"))
   expect peaks(season.winter_summary(2))
     == ["315 2027-02-08 {mark}", "450 2027-02-08 {mark}", "200 2027-04-06 {mark}"]
 }
 
 test "a reading that was replaced can't be a peak, or mark one" {
-  expect peaks(season_of(rereadings()).winter_summary(2)) == ["140 2027-01-08", "140 2027-01-08"]
-  expect peaks(season_of(rereadings()).winter_summary(0)) == ["180 2027-01-05", "180 2027-01-05"]
-  expect peaks(season_of([a1("01-08", 700), a1("01-09", 900)]).winter_summary(2))
+  expect peaks(winter_of(rereadings()).winter_summary(2)) == ["140 2027-01-08", "140 2027-01-08"]
+  expect peaks(winter_of(rereadings()).winter_summary(0)) == ["180 2027-01-05", "180 2027-01-05"]
+  expect peaks(winter_of([a1("01-08", 700), a1("01-09", 900)]).winter_summary(2))
     == ["140 2027-01-08", "140 2027-01-08"]
 
   // The winter's peak has its round's first date, and the stake's has its reading's.
-  expect peaks(season_of([a1("01-01", 900), a1("01-02", 700)], 1000).winter_summary(2))
+  expect peaks(winter_of([a1("01-01", 900), a1("01-02", 700)], 1000).winter_summary(2))
     == ["140 2027-01-01", "140 2027-01-02"]
 }
 
 test "the earliest of equal peaks wins" {
-  expect peaks(season_of(one_small_bump()).winter_summary(0))
+  expect peaks(winter_of(one_small_bump()).winter_summary(0))
     == ["101 2027-01-06", "101 2027-01-06", "100 2027-01-05"]
 
   // The second mean is higher, but only before it's rounded.
   stakes = [a1("01-05", 505), a2("01-05", 500), a1("01-06", 505), a2("01-06", 505)]
-  expect peaks(season_of(stakes).winter_summary(0))[0] == "101 2027-01-05"
+  expect peaks(winter_of(stakes).winter_summary(0))[0] == "101 2027-01-05"
 }
 
 test "bare ground peaks at 0, but refused readings have no peak" {
-  expect peaks(season_of([a1("01-05", 0)]).winter_summary(2)) == ["0 2027-01-05", "0 2027-01-05"]
-  expect peaks(season_of([a1("03-08", 800)]).winter_summary(2)) == ["none", "none"]
+  expect peaks(winter_of([a1("01-05", 0)]).winter_summary(2)) == ["0 2027-01-05", "0 2027-01-05"]
+  expect peaks(winter_of([a1("03-08", 800)]).winter_summary(2)) == ["none", "none"]
 }
 
 test "the text has the rounds, the peak and the stakes" {
@@ -238,13 +228,13 @@ test "the text has the rounds, the peak and the stakes" {
 
   first = "A1         10        0      450  2027-02-08"
   second = "A2        100        0      200  2027-04-06"
-  expect season_of(three_visits()).winter_summary(2).report() == "{rounds}\n{first}\n{second}"
-  expect season_of(three_visits().reversed()).winter_summary(2).report()
+  expect winter_of(three_visits()).winter_summary(2).report() == "{rounds}\n{first}\n{second}"
+  expect winter_of(three_visits().reversed()).winter_summary(2).report()
     == "{rounds}\n{second}\n{first}"
 }
 
 test "the text says which figures are partial" {
-  expect season_of(missing_a2_in_february()).winter_summary(2).report() == """
+  expect winter_of(missing_a2_in_february()).winter_summary(2).report() == """
     from        to          stakes  mean mm  change mm  note
     2027-01-05  2027-01-06     2/2      120          -
     2027-02-08  2027-02-08     1/2      450       +290  mean PARTIAL, change PARTIAL
@@ -258,13 +248,13 @@ test "the text says which figures are partial" {
 }
 
 test "the text shows a refused round with no figures and no note, and a defaulted one with both" {
-  expect season_of(with_march()).winter_summary(2).report().lines()[3..6] == [
+  expect winter_of(with_march()).winter_summary(2).report().lines()[3..6] == [
     "2027-03-08  2027-03-08     0/2        -          -",
     "2027-04-06  2027-04-06     2/2      300          -",
     "peak: 315 mm in the round from 2027-02-08 (PARTIAL)",
   ]
 
-  expect season_of(with_march(), 100).winter_summary(2).report().lines()[3..6] == [
+  expect winter_of(with_march(), 100).winter_summary(2).report().lines()[3..6] == [
     "2027-03-08  2027-03-08     2/2      125       -190  mean DEFAULT, change DEFAULT",
     "2027-04-06  2027-04-06     2/2      300       +175  change DEFAULT",
     "peak: 315 mm in the round from 2027-02-08 (DEFAULT)",
@@ -272,7 +262,7 @@ test "the text shows a refused round with no figures and no note, and a defaulte
 }
 
 test "the text gives a figure both marks" {
-  expect season_of(three_visits() + [a1("03-08", 1800)], 300).winter_summary(2).report() == """
+  expect winter_of(three_visits() + [a1("03-08", 1800)], 300).winter_summary(2).report() == """
     from        to          stakes  mean mm  change mm  note
     2027-01-05  2027-01-06     2/2      120          -
     2027-02-08  2027-02-08     2/2      315       +195
@@ -287,25 +277,25 @@ test "the text gives a figure both marks" {
 }
 
 test "a change is shown with its sign unless it's 0" {
-  lines = season_of(one_small_bump()).winter_summary(0).report().lines()
+  lines = winter_of(one_small_bump()).winter_summary(0).report().lines()
   expect lines[1..5].map(line => line.words().list()[4..].join(" ")) == ["-", "+1", "-1", "0"]
 
   // A loss of a third of a millimetre is no loss.
   stakes = [
     a1("01-05", 505),
     a2("01-05", 500),
-    reading("A3", 0, "01-05", 500),
+    reading("A3", at(0), "01-05", 500),
     a1("01-06", 500),
     a2("01-06", 500),
-    reading("A3", 0, "01-06", 500),
+    reading("A3", at(0), "01-06", 500),
   ]
 
-  expect season_of(stakes).winter_summary(0).report().lines()[2].ends_with(" 0")
+  expect winter_of(stakes).winter_summary(0).report().lines()[2].ends_with(" 0")
 }
 
 test "a stake whose readings were all refused still has a line" {
-  stakes = [a1("01-05", 800), reading("A1", -900, "01-05", 400)]
-  expect season_of(stakes).winter_summary(2).report() == """
+  stakes = [a1("01-05", 800), reading("A1", at(-900), "01-05", 400)]
+  expect winter_of(stakes).winter_summary(2).report() == """
     from        to          stakes  mean mm  change mm  note
     2027-01-05  2027-01-05     1/2      160          -  mean PARTIAL
     peak: 160 mm in the round from 2027-01-05 (PARTIAL)
@@ -317,7 +307,7 @@ test "a stake whose readings were all refused still has a line" {
 }
 
 test "a season with no readings has headings and no peak" {
-  expect season_of([]).winter_summary(2).report() == """
+  expect winter_of([]).winter_summary(2).report() == """
     from  to  stakes  mean mm  change mm  note
     peak: none
 
@@ -328,7 +318,7 @@ test "a season with no readings has headings and no peak" {
 test "long names are cut in the text, but are kept and told apart in the data" {
   long = "é".repeat(60)
   names: List<Text> = [long, "{long}1", "{long}2"]
-  summary = season_of(names.map(name => reading(name, 10, "01-05", 800))).winter_summary(2)
+  summary = winter_of(names.map(name => reading(name, at(10), "01-05", 800))).winter_summary(2)
   cut = "é".repeat(59) + "…"
   expect summary.stakes.map(stake => stake.name) == names
   expect summary.report().lines()[5..].map(line => "{line}")

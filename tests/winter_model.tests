@@ -2,6 +2,7 @@
 // round.
 import snowpack { Density, Layer, Limits, Pit, Position, Row, Season, Stake }
 import time { Date, days_between }
+import ./helpers { season_of }
 
 // The world is small, so that rereadings, corrections, equal peaks and halves are common.
 type Day = Int where 0 <= it <= 7
@@ -30,7 +31,7 @@ fn date_of(day: Day) -> Date {
 }
 
 // A reading has a pit on any day but 2 and 6.
-fn season_of(visits: [Visit], default: Density?) -> Season {
+fn converted(visits: [Visit], default: Density?) -> Season {
   stakes = visits.map(visit => Stake {
     name: visit.post.label,
     position: Position { east_m: visit.post.east_m, north_m: visit.post.north_m },
@@ -42,9 +43,7 @@ fn season_of(visits: [Visit], default: Density?) -> Season {
   layers = [Layer { thickness_mm: 1, density: 1000 }]
   days: List<Day> = [0, 1, 3, 4, 5, 7]
   pits = days.map(day => Pit("P", Position { east_m: 0, north_m: 0 }, date_of(day), layers))
-  limits = Limits { max_distance_m: 250, max_days: 0 }
-  density = default else return snowpack.convert(stakes, pits, limits)
-  snowpack.convert_with_default_density(stakes, pits, limits, density)
+  season_of(stakes, pits, default, Limits { max_distance_m: 250, max_days: 0 })
 }
 
 data Cell { mm: Int, date: Date, is_guess: Bool }
@@ -149,7 +148,7 @@ fn stake_line(stake: Stake, cells: [Cell?]) -> Text {
 fn words_of(line: Str) -> Text { line.words().list().join(" ") }
 
 fn expect_agreement(visits: [Visit], span: Span, default: Density?) {
-  season = season_of(visits, default)
+  season = converted(visits, default)
   walks = walks_in(season.rows, span)
   var expected: List<Text> = ["from to stakes mean mm change mm note"]
   for at, walk in walks { expected.push(round_line(walk, walks.get(at - 1))) }
