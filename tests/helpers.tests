@@ -12,6 +12,14 @@ pub fn pit(name: Str, position: Position, day: Str, density: Density) -> Pit {
   Pit(name, position, on(day), [Layer { thickness_mm: 1000, density }])
 }
 
+// A pit at the origin on January 5, whose two layers come to 300 kg/m³.
+pub fn layered_pit(name: Str) -> Pit {
+  Pit(name, at(0), on("01-05"), [
+    Layer { thickness_mm: 300, density: 180 },
+    Layer { thickness_mm: 900, density: 340 },
+  ])
+}
+
 pub fn reading(
   name: Str,
   position: Position,
@@ -22,12 +30,15 @@ pub fn reading(
   Stake { name, position, date: on(day), depth_mm, pit_name }
 }
 
+pub const within_50_m = Limits { max_distance_m: 50, max_days: 3 }
+pub const within_250_m = Limits { max_distance_m: 250, max_days: 3 }
+
 // Converts the survey, with the default density if one is given.
 pub fn season_of(
   stakes: [Stake],
   pits: [Pit],
   default: Density? = none,
-  limits: Limits = Limits { max_distance_m: 250, max_days: 3 },
+  limits: Limits = within_250_m,
 ) -> Season {
   density = default else return snowpack.convert(stakes, pits, limits)
   snowpack.convert_with_default_density(stakes, pits, limits, density)

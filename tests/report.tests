@@ -1,7 +1,84 @@
-// Checks the report as a reader sees it, in a viewer that reorders right-to-left text.
-import snowpack { Layer, Pit, Season }
+// The season's report: its lines and marks, and then how a reader sees it and the winter summary
+// in a viewer that reorders right-to-left text.
+import snowpack { Millimetres, Season }
 import unicode
-import ./helpers { at, on, pit, reading, season_of }
+import ./helpers { at, layered_pit, pit, reading, season_of, within_50_m }
+
+test "the report shows which stakes were refused, and which got the default" {
+  stakes = [reading("S", at(0), "01-10", 1200), reading("S", at(0), "01-20", 80)]
+  pits = [pit("P", at(0), "01-09", 350)]
+  expect season_of(stakes, pits, limits: within_50_m).report() == """
+    stake  date        depth mm  kg/m³  water mm  source
+    S      2027-01-10      1200    350       420  pit P of 2027-01-09
+    S      2027-01-20        80      -         -  REFUSED: no qualifying pit
+    season total: 420 mm (PARTIAL: refused stakes are left out)
+    """
+  expect season_of(stakes, pits, 250, within_50_m).report() == """
+    stake  date        depth mm  kg/m³  water mm  source
+    S      2027-01-10      1200    350       420  pit P of 2027-01-09
+    S      2027-01-20        80    250        20  DEFAULT
+    season total: 440 mm (DEFAULT: 20 mm of it rests on the default density)
+    """
+}
+
+test "bare ground keeps its line in the report, and its mark" {
+  stakes = [reading("S", at(0), "01-10", 0), reading("S", at(0), "01-20", 0)]
+  pits = [pit("P", at(0), "01-09", 350)]
+  expect season_of(stakes, pits, limits: within_50_m).report() == """
+    stake  date        depth mm  kg/m³  water mm  source
+    S      2027-01-10         0    350         0  pit P of 2027-01-09
+    S      2027-01-20         0      -         -  REFUSED: no qualifying pit
+    season total: 0 mm (PARTIAL: refused stakes are left out)
+    """
+  expect season_of(stakes, pits, 250, within_50_m).report() == """
+    stake  date        depth mm  kg/m³  water mm  source
+    S      2027-01-10         0    350         0  pit P of 2027-01-09
+    S      2027-01-20         0    250         0  DEFAULT
+    season total: 0 mm (DEFAULT: 0 mm of it rests on the default density)
+    """
+}
+
+test "a name can't add a line to the report" {
+  stake = reading("S\nseason total: 9 mm", at(0), "01-10", 1000)
+  pits = [pit("P\n", at(0), "01-10", 300)]
+  expect season_of([stake], pits, limits: within_50_m).report().lines().size == 3
+}
+
+// Expects a line for a measured stake and one for a stake with no pit, each ending in its own mark.
+fn expect_marks(stake_name: Str, pit_name: Str, depth_mm: Millimetres) {
+  stakes = [at(0), at(51)].map(position => reading(stake_name, position, "01-10", depth_mm))
+  pits = [pit(pit_name, at(0), "01-09", 300)]
+
+  strict = season_of(stakes, pits, limits: within_50_m).report()
+  expect strict.lines() is [_, measured, refused, _]
+    and measured.ends_with(" of 2027-01-09")
+    and refused.ends_with("  REFUSED: no qualifying pit")
+
+  lenient = season_of(stakes, pits, 250, within_50_m).report()
+  expect lenient.lines() is [_, measured, guessed, _]
+    and measured.ends_with(" of 2027-01-09")
+    and guessed.ends_with("  DEFAULT")
+}
+
+test "any names and depth keep their lines and marks" (
+  stake_name: Text,
+  pit_name: Text,
+  depth_mm: Millimetres,
+) {
+  expect_marks(stake_name, pit_name, depth_mm)
+}
+
+test "a name that's blank, very long or like a mark doesn't change the marks" {
+  name: Text = each("", " ", "DEFAULT", "REFUSED: no qualifying pit", "a\r\nb", "x".repeat(10_000))
+  expect_marks(name, name, 1000)
+}
+
+test "a name can't send a terminal the codes that would hide a mark" {
+  code: Text = each("\r", "\u{8}", "\u{1b}[8m", "\u{202e}", "\u{2028}")
+  stake = reading("S{code}", at(0), "01-10", 1000)
+  pits = [pit("P{code}", at(0), "01-10", 300)]
+  expect not season_of([stake], pits, limits: within_50_m).report().contains(code)
+}
 
 // The bidirectional classes of UAX #9 that these tests use: L, R, AL, EN, AN, ES and the neutrals.
 type Class = left | right | arabic | digit | arabic_digit | hyphen | neutral
@@ -92,18 +169,14 @@ test "the viewer reorders a line as Unicode says" {
   expect displayed("{cedar} 2027-01-05", :left_to_right) == "05-01-2027 {reversed(cedar)}"
 }
 
-// README.md's example, with other names. `wanted` is the pit that the first stake names.
+// Two readings, of which the second is refused. `wanted` is the pit that the first names.
 fn example(first: Str, second: Str, pit_name: Str, wanted: Text? = none) -> Season {
-  meadow = Pit(pit_name, at(0), on("01-05"), [
-    Layer { thickness_mm: 300, density: 180 },
-    Layer { thickness_mm: 900, density: 340 },
-  ])
-
   stakes = [
     reading(first, at(30, 40), "01-05", 1215, wanted),
     reading(second, at(900), "01-05", 980),
   ]
-  season_of(stakes, [meadow])
+
+  season_of(stakes, [layered_pit(pit_name)])
 }
 
 test "Hebrew and Arabic names leave the numbers under their headings" {
