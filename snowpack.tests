@@ -1,5 +1,5 @@
 // The measures, the water formula and a pit's density. The other subjects are in tests/.
-import ./tests/helpers { at, on }
+import ./tests/helpers { at, layered_pit, on, reading, season_of, water_of }
 
 test "water is depth times density over 1000" {
   expect water_equivalent(1200, 350) == 420
@@ -50,6 +50,15 @@ test "a pit is no lighter than its lightest layer, and no denser than its denses
   density = density_of(layers)
   expect layers.any(each => each.density <= density)
   expect layers.any(each => each.density >= density)
+}
+
+test "a pit's density is rounded before it's used" {
+  dug = Pit("P", at(0), on("01-05"), [layer(50, 300), layer(50, 301)])
+  expect water_of(season_of([reading("A1", at(-10), "01-05", 500)], [dug])) == [151]
+}
+
+test "the whole pit counts, however shallow the snow at the stake" {
+  expect water_of(season_of([reading("A1", at(-10), "01-05", 100)], [layered_pit("P")])) == [30]
 }
 
 test "a pit with no layers is refused by name" {

@@ -37,6 +37,21 @@ test "its row and the total still need a pit or the default" {
   expect lenient.rows[2].value?.source == :default and lenient.total == :with_default(750, 0)
 }
 
+test "the snow can go in midwinter and come back, with no mark" {
+  season = season_of([a1("01-05", 1000), a1("01-20", 0), a1("02-08", 1500)], pits())
+  expect season.refused() == [a1("01-20", 0)] and season.total == :partial(750)
+  expect season.winter_summary(2).report() == """
+    from        to          stakes  mean mm  change mm  note
+    2027-01-05  2027-01-05     1/1      300          -
+    2027-01-20  2027-01-20     1/1        0       -300
+    2027-02-08  2027-02-08     1/1      450       +450
+    peak: 450 mm in the round from 2027-02-08
+
+    stake  east m  north m  peak mm  date        note
+    A1        -10        0      450  2027-02-08
+    """
+}
+
 test "a millimetre of snow isn't bare ground, though its water rounds to 0" {
   expect summary_of(winter(1), none).lines()[3..] == [
     "2027-05-20  2027-05-20     0/1        -          -",

@@ -171,3 +171,17 @@ test "a stake that names a pit on one visit is still one stake in the winter sum
 test "a misspelt name brings no mark in the winter summary" {
   expect winter_with("Forest") == winter_with(none)
 }
+
+test "a name isn't carried over to the stake's next reading, and the change of pit has no mark" {
+  season = season_of([f1("forest"), Stake { ..f1(none), date: on("01-06") }], [meadow(), forest()])
+  expect water_of(season) == [312, 408]
+  expect season.winter_summary(0).report() == """
+    from        to          stakes  mean mm  change mm  note
+    2027-01-05  2027-01-05     1/1      312          -
+    2027-01-06  2027-01-06     1/1      408        +96
+    peak: 408 mm in the round from 2027-01-06
+
+    stake  east m  north m  peak mm  date        note
+    F1         60        0      408  2027-01-06
+    """
+}

@@ -97,3 +97,36 @@ test "of a site's pits that are equally near and have one date, the later in the
   pits = [pit("site", at(0), "02-08", 340), pit("site", at(-20), "02-08", 240)]
   expect water_for(deep_a1(), pits) == 288 and water_for(deep_a1(), pits.reversed()) == 408
 }
+
+test "a pit that's listed again with another position or date doesn't replace the first" {
+  stakes = [reading("A1", at(-10), "01-05", 1200), reading("B1", at(10), "01-05", 1200)]
+  first = pit("meadow", at(0), "01-05", 340)
+  expect water_of(season_of(stakes, [first, pit("meadow", at(1), "01-05", 240)])) == [408, 288]
+  expect water_of(season_of(stakes, [first, pit("meadow", at(0), "01-04", 240)])) == [408, 408]
+}
+
+test "of several corrections, the last is used" {
+  pits = [340, 240, 280].map(density => pit("meadow", at(0), "01-05", density))
+  season = season_of([reading("A1", at(-10), "01-05", 1200)], pits)
+  expect water_of(season) == [336]
+  expect season.rows[0].value?.source is some(:pit(used)) and used.index == 2
+}
+
+test "a correction replaces only the pit of its own date" {
+  pits = [
+    pit("meadow", at(0), "01-05", 340),
+    pit("meadow", at(0), "01-03", 200),
+    pit("meadow", at(0), "01-03", 220),
+  ]
+
+  stakes = ["01-05", "01-03"].map(day => reading("A1", at(-10), day, 1200))
+  expect water_of(season_of(stakes, pits)) == [408, 264]
+}
+
+test "pits whose names the report shows alike are one site only if the whole names match" {
+  long = "x".repeat(60)
+  (ending, water_mm) = each(("2", 200), ("1", 400))
+  pits = [pit("{long}1", at(0), "01-03", 200), pit("{long}{ending}", at(1), "01-05", 400)]
+  season = season_of([reading("A1", at(-10), "01-05", 1000)], pits)
+  expect water_of(season) == [water_mm] and season.report().contains("pit {"x".repeat(59)}… of")
+}

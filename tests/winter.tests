@@ -136,6 +136,22 @@ test "a stake's latest reading in a round counts, and of two on one date, the la
   expect changes(season.winter_summary(0)) == ["none", "-80", "40"]
 }
 
+test "two unnamed readings in one metre are one stake, though the total counts both" {
+  pits = [pit("P", at(0), "01-05", 300)]
+  deep = reading("", at(-10), "01-05", 1200)
+  shallow = reading("", at(-10), "01-05", 400)
+  (stakes, stake_count, mean) = each(
+    ([deep, shallow], 1, "120"),
+    ([shallow, deep], 1, "360"),
+    ([deep, Stake { ..shallow, position: at(-9) }], 2, "240"),
+  )
+
+  season = season_of(stakes, pits)
+  summary = season.winter_summary(2)
+  expect season.total == :complete(480) and means(summary) == [mean]
+  expect summary.stakes.size == stake_count and summary.rounds[0].stakes_with_value == stake_count
+}
+
 test "a later reading replaces a measured one if it got the default, but not if it was refused" {
   stakes = [a1("01-08", 700), a1("01-09", 900)]
   expect means(winter_of(stakes).winter_summary(2)) == ["140"]
@@ -244,6 +260,27 @@ test "the text says which figures are partial" {
     stake  east m  north m  peak mm  date        note
     A1         10        0      450  2027-02-08
     A2        100        0      200  2027-04-06  PARTIAL
+    """
+}
+
+test "a missed stake can set the winter's peak, which is then marked, but makes no change" {
+  stakes = [
+    reading("A1", at(-10), "01-05", 1000),
+    a2("01-05", 200),
+    reading("A1", at(-10), "01-08", 1000),
+  ]
+
+  season = winter_of(stakes)
+  expect season.total == :complete(440)
+  expect season.winter_summary(2).report() == """
+    from        to          stakes  mean mm  change mm  note
+    2027-01-05  2027-01-05     2/2      120          -
+    2027-01-08  2027-01-08     1/2      200          0  mean PARTIAL, change PARTIAL
+    peak: 200 mm in the round from 2027-01-08 (PARTIAL)
+
+    stake  east m  north m  peak mm  date        note
+    A1        -10        0      200  2027-01-05
+    A2        100        0       40  2027-01-05  PARTIAL
     """
 }
 
