@@ -10,27 +10,27 @@ pub data Figure { mm: Int, marks: Marks }
 
 pub data Peak { mm: Int, date: Date, marks: Marks }
 
-fn mean_of(values: Values, stake_count: Size) -> Figure? {
+fn mean_of(values: RoundValues, stake_count: Size) -> Figure? {
   claim is_the_mean(result, values, values.size < stake_count)
   claim if result is some(mean) { is_in_range_of(mean.mm, values) }
 
-  readings = values.values()
-  if readings.is_empty() { return none }
+  stake_values = values.values()
+  if stake_values.is_empty() { return none }
 
   var sum: i128 = 0
-  for reading in readings { sum += reading.water_mm }
+  for value in stake_values { sum += value.water_mm }
 
   marks = Marks {
-    is_partial: readings.size < stake_count,
-    has_default: readings.any(reading => reading.is_default),
+    is_partial: stake_values.size < stake_count,
+    has_default: stake_values.any(value => value.is_default),
   }
 
-  Figure { mm: rounded_mean(sum, readings.size), marks }
+  Figure { mm: rounded_mean(sum, stake_values.size), marks }
 }
 
 // This isn't the difference of the two means, in which a missed stake would look like snowfall or
 // melt.
-fn change_between(before: Values, after: Values, stake_count: Size) -> Figure? {
+fn change_between(before: RoundValues, after: RoundValues, stake_count: Size) -> Figure? {
   claim is_the_change(result, before, after, before.size < stake_count or after.size < stake_count)
   claim if is_unchanged(before, after) and result is some(change) { change.mm == 0 }
 
@@ -84,30 +84,35 @@ spec fn is_rounded_away_from_zero(rounded: Int, sum: Int, count: Int) -> Bool {
   }
 }
 
-spec fn is_the_mean(found: Figure?, values: Values, is_partial: Bool) -> Bool {
+spec fn is_the_mean(found: Figure?, values: RoundValues, is_partial: Bool) -> Bool {
   mean = found else return values.size == 0
   values.size > 0
-    and is_rounded_half_up(mean.mm, values.values().sum(reading => reading.water_mm), values.size)
+    and is_rounded_half_up(mean.mm, values.values().sum(value => value.water_mm), values.size)
     and mean.marks.is_partial == is_partial
-    and mean.marks.has_default == any _, reading in values { reading.is_default }
+    and mean.marks.has_default == any _, value in values { value.is_default }
 }
 
-spec fn is_the_change(found: Figure?, before: Values, after: Values, is_partial: Bool) -> Bool {
+spec fn is_the_change(
+  found: Figure?,
+  before: RoundValues,
+  after: RoundValues,
+  is_partial: Bool,
+) -> Bool {
   count = count_in_both(before, after.entry_list())
   change = found else return count == 0
   count > 0
     and is_rounded_away_from_zero(change.mm, gain_since(before, after.entry_list()), count)
     and change.marks.is_partial == is_partial
-    and change.marks.has_default == any site, now in after {
-      before.get(site) is some(then) and (then.is_default or now.is_default)
+    and change.marks.has_default == any stake_id, now in after {
+      before.get(stake_id) is some(then) and (then.is_default or now.is_default)
     }
 }
 
-spec fn count_in_both(before: Values, after: [MapEntry<Site, Reading>]) -> Int {
+spec fn count_in_both(before: RoundValues, after: [MapEntry<StakeId, StakeValue>]) -> Int {
   after.count(entry => before.has(entry.key))
 }
 
-spec fn gain_since(before: Values, after: [MapEntry<Site, Reading>]) -> Int {
+spec fn gain_since(before: RoundValues, after: [MapEntry<StakeId, StakeValue>]) -> Int {
   after.sum(entry => if before.get(entry.key) is some(then) {
     entry.value.water_mm - then.water_mm
   } else {
@@ -115,12 +120,12 @@ spec fn gain_since(before: Values, after: [MapEntry<Site, Reading>]) -> Int {
   })
 }
 
-spec fn is_unchanged(before: Values, after: Values) -> Bool {
-  every site, now in after {
-    if before.get(site) is some(then) { then.water_mm == now.water_mm }
+spec fn is_unchanged(before: RoundValues, after: RoundValues) -> Bool {
+  every stake_id, now in after {
+    if before.get(stake_id) is some(then) { then.water_mm == now.water_mm }
   }
 }
 
-spec fn is_in_range_of(mm: Int, values: Values) -> Bool {
+spec fn is_in_range_of(mm: Int, values: RoundValues) -> Bool {
   any _, low in values { low.water_mm <= mm } and any _, high in values { mm <= high.water_mm }
 }

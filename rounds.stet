@@ -4,45 +4,47 @@ part of snowpack
 
 pub type Days = Int where it >= 0
 
-// What makes readings one stake. It has nothing to do with the site of a pit.
-data Site { name: Text, position: Position }
+// Readings with the same name and position are of one stake.
+data StakeId { name: Text, position: Position }
 
-// A reading that has a value.
-data Reading { date: Date, water_mm: Millimetres, is_default: Bool }
+// A stake's value in a round, and the date of the reading that gave it.
+data StakeValue { date: Date, water_mm: Millimetres, is_default: Bool }
 
 // The dates of a round's first and last readings.
 data Period { from: Date, to: Date }
 
-// The stakes that have a value in one round.
-type Values = Map<Site, Reading>
+// The value of each stake that has one in a round.
+type RoundValues = Map<StakeId, StakeValue>
 
-fn site_of(row: Row) -> Site { Site { name: row.stake.name, position: row.stake.position } }
+fn stake_id_of(row: Row) -> StakeId {
+  StakeId { name: row.stake.name, position: row.stake.position }
+}
 
 // Bare ground holds no water whatever the density, and nobody can dig a pit in it. So it has a
 // value here even if its row was refused, and never rests on the default.
-fn reading_of(row: Row) -> Reading? {
+fn stake_value_of(row: Row) -> StakeValue? {
   date = row.stake.date
-  if row.stake.depth_mm == 0 { return Reading { date, water_mm: 0, is_default: false } }
-  value = try row.value
-  Reading { date, water_mm: value.water_mm, is_default: value.source is :default }
+  if row.stake.depth_mm == 0 { return StakeValue { date, water_mm: 0, is_default: false } }
+  row_value = try row.value
+  StakeValue { date, water_mm: row_value.water_mm, is_default: row_value.source is :default }
 }
 
 // Lists each stake once, in the order that they first appear.
-fn sites_in(rows: [Row]) -> List<Site> {
+fn stake_ids_in(rows: [Row]) -> List<StakeId> {
   claim are_the_stakes(result, rows)
 
-  var sites = List<Site>(), seen = Set<Site>()
+  var stake_ids = List<StakeId>(), seen = Set<StakeId>()
   for at, row in rows {
-    invariant every site: Site { seen.has(site) == sites.has(site) }
-    invariant are_the_stakes(sites, rows[..at])
+    invariant every stake_id: StakeId { seen.has(stake_id) == stake_ids.has(stake_id) }
+    invariant are_the_stakes(stake_ids, rows[..at])
 
-    site = site_of(row)
-    if seen.has(site) { continue }
-    seen.add(site)
-    sites.push(site)
+    stake_id = stake_id_of(row)
+    if seen.has(stake_id) { continue }
+    seen.add(stake_id)
+    stake_ids.push(stake_id)
   }
 
-  sites
+  stake_ids
 }
 
 fn periods_in(rows: [Row], span: Days) -> List<Period> {
@@ -72,73 +74,78 @@ fn periods_in(rows: [Row], span: Days) -> List<Period> {
   periods
 }
 
-// Gives the values of each period. A round holds only the stakes that have one, since a table of
+// Gives the values of each round. A round holds only the stakes that have one, since a table of
 // every stake in every round could be far larger than the season.
-fn values_by_round(rows: [Row], periods: [Period]) -> List<Values> {
+fn values_by_round(rows: [Row], periods: [Period]) -> List<RoundValues> {
   require periods.is_empty() == rows.is_empty()
   proved require are_in_order(periods), are_all_within(rows, periods)
 
   claim result.size == periods.size
   claim are_the_values(result, rows, periods)
 
-  var rounds = List.filled_by(periods.size, _ => Values())
+  var by_round = List.filled_by(periods.size, _ => RoundValues())
   for at, row in rows {
-    invariant are_the_values(rounds, rows[..at], periods)
+    invariant are_the_values(by_round, rows[..at], periods)
 
-    reading = reading_of(row) else continue
-    date = reading.date
-    site = site_of(row)
+    value = stake_value_of(row) else continue
+    date = value.date
+    stake_id = stake_id_of(row)
 
     // A round's index is the number of rounds after the first that have started by this date.
     index = periods[1..].partition_point(each => each.from.day_number() <= date.day_number())
-    edit values = rounds[index]
+    edit values = by_round[index]
 
     // A second reading on the same date is a correction, so it replaces the first.
-    if values.get(site) is some(held) and held.date.day_number() > date.day_number() { continue }
-    values[site] = reading
+    if values.get(stake_id) is some(held) and held.date.day_number() > date.day_number() {
+      continue
+    }
+
+    values[stake_id] = value
   }
 
-  rounds
+  by_round
 }
 
-// Gives the values of each stake that has any, in date order.
-fn values_by_stake(rounds: [Values]) -> Map<Site, List<Reading>> {
-  claim every site: Site { listed(result, site) == history_of(site, rounds) }
+// Gives each stake that has any values its history, which is those values in date order.
+fn values_by_stake(by_round: [RoundValues]) -> Map<StakeId, List<StakeValue>> {
+  claim every stake_id: StakeId { listed(result, stake_id) == history_of(stake_id, by_round) }
 
-  var stakes = Map<Site, List<Reading>>()
-  for at, values in rounds {
-    invariant every site: Site { listed(stakes, site) == history_of(site, rounds[..at]) }
+  var histories = Map<StakeId, List<StakeValue>>()
+  for at, values in by_round {
+    invariant every stake_id: StakeId {
+      listed(histories, stake_id) == history_of(stake_id, by_round[..at])
+    }
 
-    for site, reading in values {
-      invariant every other: Site {
-        listed(stakes, other)
-          == history_of(other, rounds[..at])
+    for stake_id, value in values {
+      invariant every other: StakeId {
+        listed(histories, other)
+          == history_of(other, by_round[..at])
             + if not _rest.has(other) and values.get(other) is some(done) { [done] } else { [] }
       }
 
-      stakes.get_or_insert(site, []).push(reading)
+      histories.get_or_insert(stake_id, []).push(value)
     }
   }
 
-  stakes
+  histories
 }
 
 // The claims are written in terms of these definitions, which the code above doesn't share.
 
-spec fn is_at(row: Row, site: Site) -> Bool {
-  row.stake.name == site.name and row.stake.position == site.position
+spec fn is_at(row: Row, stake_id: StakeId) -> Bool {
+  row.stake.name == stake_id.name and row.stake.position == stake_id.position
 }
 
 // Every reading is of a listed stake, and each stake's first reading comes before any of a later
 // one.
-spec fn are_the_stakes(sites: [Site], rows: [Row]) -> Bool {
+spec fn are_the_stakes(stake_ids: [StakeId], rows: [Row]) -> Bool {
   every row in rows {
-    any site in sites { is_at(row, site) }
+    any stake_id in stake_ids { is_at(row, stake_id) }
   }
-    and every place, site in sites {
+    and every place, stake_id in stake_ids {
       any first, row in rows {
-        is_at(row, site) and every later in place + 1..sites.size {
-          every earlier in 0..=first { not is_at(rows[earlier], sites[later]) }
+        is_at(row, stake_id) and every later in place + 1..stake_ids.size {
+          every earlier in 0..=first { not is_at(rows[earlier], stake_ids[later]) }
         }
       }
     }
@@ -180,48 +187,52 @@ spec fn are_the_rounds(periods: [Period], rows: [Row], span: Int) -> Bool {
 
 spec fn is_bare(row: Row) -> Bool { row.stake.depth_mm == 0 }
 
-spec fn could_count(row: Row, site: Site, period: Period) -> Bool {
-  is_at(row, site) and is_within(row.stake.date, period) and (is_bare(row) or row.value is not none)
+spec fn could_count(row: Row, stake_id: StakeId, period: Period) -> Bool {
+  is_at(row, stake_id)
+    and is_within(row.stake.date, period)
+    and (is_bare(row) or row.value is not none)
 }
 
 // Of a stake's readings in a round that are of bare ground or weren't refused, the latest counts,
 // and of two on one date, the later in the list.
-spec fn counts(at: Int, site: Site, period: Period, rows: [Row]) -> Bool {
-  0 <= at < rows.size and could_count(rows[at], site, period) and every index, other in rows {
-    if could_count(other, site, period) {
+spec fn counts(at: Int, stake_id: StakeId, period: Period, rows: [Row]) -> Bool {
+  0 <= at < rows.size and could_count(rows[at], stake_id, period) and every index, other in rows {
+    if could_count(other, stake_id, period) {
       (other.stake.date.day_number(), index) <= (rows[at].stake.date.day_number(), at)
     }
   }
 }
 
-spec fn is_read_from(reading: Reading, row: Row) -> Bool {
-  reading.date == row.stake.date
+spec fn is_read_from(value: StakeValue, row: Row) -> Bool {
+  value.date == row.stake.date
     and if is_bare(row) {
-      reading.water_mm == 0 and not reading.is_default
+      value.water_mm == 0 and not value.is_default
     } else {
-      row.value is some(value)
-        and reading.water_mm == value.water_mm
-        and reading.is_default == (value.source is :default)
+      row.value is some(row_value)
+        and value.water_mm == row_value.water_mm
+        and value.is_default == (row_value.source is :default)
     }
 }
 
-spec fn is_the_value(found: Reading?, site: Site, period: Period, rows: [Row]) -> Bool {
-  reading = found else return every row in rows { not could_count(row, site, period) }
+spec fn is_the_value(found: StakeValue?, stake_id: StakeId, period: Period, rows: [Row]) -> Bool {
+  value = found else return every row in rows { not could_count(row, stake_id, period) }
   any at, row in rows {
-    counts(at, site, period, rows) and is_read_from(reading, row)
+    counts(at, stake_id, period, rows) and is_read_from(value, row)
   }
 }
 
-spec fn are_the_values(rounds: [Values], rows: [Row], periods: [Period]) -> Bool {
-  rounds.size == periods.size and every at, values in rounds {
-    every site: Site { is_the_value(values.get(site), site, periods[at], rows) }
+spec fn are_the_values(by_round: [RoundValues], rows: [Row], periods: [Period]) -> Bool {
+  by_round.size == periods.size and every at, values in by_round {
+    every stake_id: StakeId {
+      is_the_value(values.get(stake_id), stake_id, periods[at], rows)
+    }
   }
 }
 
-spec fn history_of(site: Site, rounds: [Values]) -> [Reading] {
-  rounds.filter_map(values => values.get(site))
+spec fn history_of(stake_id: StakeId, by_round: [RoundValues]) -> [StakeValue] {
+  by_round.filter_map(values => values.get(stake_id))
 }
 
-spec fn listed(stakes: Map<Site, List<Reading>>, site: Site) -> [Reading] {
-  stakes.get(site) else []
+spec fn listed(histories: Map<StakeId, List<StakeValue>>, stake_id: StakeId) -> [StakeValue] {
+  histories.get(stake_id) else []
 }

@@ -22,68 +22,76 @@ pub type WinterSummary {
 // later, inclusive.
 pub fn Season.winter_summary(self, span: Days) -> WinterSummary {
   // The claims of these three functions tie their results to the rows.
-  spec the_sites = sites_in(@rows)
+  spec the_stake_ids = stake_ids_in(@rows)
   spec the_periods = periods_in(@rows, span)
-  spec the_values = values_by_round(@rows, the_periods)
+  spec the_values_by_round = values_by_round(@rows, the_periods)
 
   claim result.rounds.size == the_periods.size and every at, round in result.rounds {
     round.from == the_periods[at].from
       and round.to == the_periods[at].to
-      and has_the_figures(round, at, the_values, the_sites)
+      and has_the_figures(round, at, the_values_by_round, the_stake_ids)
   }
 
-  claim is_the_winter_peak(result.peak, result.rounds, the_values, the_sites)
-  claim result.stakes.size == the_sites.size and every at, stake in result.stakes {
-    stake.name == the_sites[at].name
-      and stake.position == the_sites[at].position
-      and is_the_stake_peak(stake.peak, the_sites[at], the_values)
+  claim is_the_winter_peak(result.peak, result.rounds, the_values_by_round, the_stake_ids)
+  claim result.stakes.size == the_stake_ids.size and every at, stake in result.stakes {
+    stake.name == the_stake_ids[at].name
+      and stake.position == the_stake_ids[at].position
+      and is_the_stake_peak(stake.peak, the_stake_ids[at], the_values_by_round)
   }
 
   // A missed stake never looks like snowfall or melt.
   claim every at, round in result.rounds {
     if round.change is some(change) and change.mm != 0 {
-      at > 0 and not is_unchanged(the_values[at - 1], the_values[at])
+      at > 0 and not is_unchanged(the_values_by_round[at - 1], the_values_by_round[at])
     }
   }
 
   // A mean lies between its round's least and greatest values, and none is above the winter's peak.
   claim every at, round in result.rounds {
     if round.mean is some(mean) {
-      is_in_range_of(mean.mm, the_values[at]) and result.peak is some(peak) and mean.mm <= peak.mm
+      is_in_range_of(mean.mm, the_values_by_round[at])
+        and result.peak is some(peak)
+        and mean.mm <= peak.mm
     }
   }
 
-  sites = sites_in(@rows)
+  stake_ids = stake_ids_in(@rows)
   periods = periods_in(@rows, span)
-  values = values_by_round(@rows, periods)
-  prove every each in values { (each.size < sites.size) == lacks_a_value(each, sites) } by {
+  by_round = values_by_round(@rows, periods)
+  prove every values in by_round {
+    (values.size < stake_ids.size) == lacks_a_value(values, stake_ids)
+  } by {
     // These two meet the third's requirements, which are otherwise slow to prove.
-    no_stake_is_listed_twice(sites, @rows)
-    each_value_is_of_a_listed_stake(values, @rows, periods, sites)
-    a_short_round_lacks_a_value(each, sites)
+    no_stake_is_listed_twice(stake_ids, @rows)
+    each_value_is_of_a_listed_stake(by_round, @rows, periods, stake_ids)
+    a_short_round_lacks_a_value(values, stake_ids)
   }
 
   rounds = List.filled_by(periods.size, at => Round {
     from: periods[at].from,
     to: periods[at].to,
-    stakes_with_value: values[at].size,
-    mean: mean_of(values[at], sites.size),
-    change: if at == 0 { none } else { change_between(values[at - 1], values[at], sites.size) },
+    stakes_with_value: by_round[at].size,
+    mean: mean_of(by_round[at], stake_ids.size),
+    change: if at == 0 {
+      none
+    } else {
+      change_between(by_round[at - 1], by_round[at], stake_ids.size)
+    },
   })
 
-  histories = values_by_stake(values)
-  stakes = sites.map(site => StakeSummary {
-    name: site.name,
-    position: site.position,
-    peak: if histories.get(site) is some(history) {
+  histories = values_by_stake(by_round)
+  stakes = stake_ids.map(stake_id => StakeSummary {
+    name: stake_id.name,
+    position: stake_id.position,
+    peak: if histories.get(stake_id) is some(history) {
       stake_peak(history, rounds.size)
     } else {
       none
     },
   })
 
-  prove every at, stake in stakes { is_the_stake_peak(stake.peak, sites[at], values) } by {
-    a_history_gives_the_stake_peak(stake.peak, sites[at], values)
+  prove every at, stake in stakes { is_the_stake_peak(stake.peak, stake_ids[at], by_round) } by {
+    a_history_gives_the_stake_peak(stake.peak, stake_ids[at], by_round)
   }
 
   WinterSummary { rounds, peak: winter_peak(rounds), stakes }
@@ -111,13 +119,13 @@ fn winter_peak(rounds: [Round]) -> Peak? {
   highest(candidates, rounds.size)
 }
 
-fn stake_peak(history: [Reading], round_count: Size) -> Peak? {
+fn stake_peak(history: [StakeValue], round_count: Size) -> Peak? {
   claim is_the_peak_of(result, history, round_count)
 
-  candidates = history.map(reading => Peak {
-    mm: reading.water_mm,
-    date: reading.date,
-    marks: Marks { is_partial: false, has_default: reading.is_default },
+  candidates = history.map(value => Peak {
+    mm: value.water_mm,
+    date: value.date,
+    marks: Marks { is_partial: false, has_default: value.is_default },
   })
 
   highest(candidates, round_count)
@@ -126,48 +134,50 @@ fn stake_peak(history: [Reading], round_count: Size) -> Peak? {
 // A figure with no mark rests only on pits and bare ground, and lacks no value.
 pub proof fn an_unmarked_figure_is_measured(season: Season, span: Days) {
   spec summary = season.winter_summary(span)
-  spec sites = sites_in(season.rows)
+  spec stake_ids = stake_ids_in(season.rows)
   spec periods = periods_in(season.rows, span)
 
   claim every at, round in summary.rounds {
-    if is_unmarked(round.mean?.marks) { are_measured(sites, periods[at], season.rows) }
+    if is_unmarked(round.mean?.marks) { are_measured(stake_ids, periods[at], season.rows) }
   }
 
   claim every at, round in summary.rounds {
     if is_unmarked(round.change?.marks) {
       at > 0
-        and are_measured(sites, periods[at - 1], season.rows)
-        and are_measured(sites, periods[at], season.rows)
+        and are_measured(stake_ids, periods[at - 1], season.rows)
+        and are_measured(stake_ids, periods[at], season.rows)
     }
   }
 
   claim if is_unmarked(summary.peak?.marks) {
-    every period in periods { are_measured(sites, period, season.rows) }
+    every period in periods { are_measured(stake_ids, period, season.rows) }
   }
 
   claim every at, stake in summary.stakes {
     if is_unmarked(stake.peak?.marks) {
-      every period in periods { is_measured(sites[at], period, season.rows) }
+      every period in periods { is_measured(stake_ids[at], period, season.rows) }
     }
   }
 
-  spec values = values_by_round(season.rows, periods)
-  prove every at in 0..values.size {
-    every site in sites {
-      if values[at].get(site)?.is_default == false { is_measured(site, periods[at], season.rows) }
+  spec by_round = values_by_round(season.rows, periods)
+  prove every at in 0..by_round.size {
+    every stake_id in stake_ids {
+      if by_round[at].get(stake_id)?.is_default == false {
+        is_measured(stake_id, periods[at], season.rows)
+      }
     }
   } by {
-    a_value_without_a_default_is_measured(values, season.rows, periods, at, site)
+    a_value_without_a_default_is_measured(by_round, season.rows, periods, at, stake_id)
   }
 
   prove every at, round in summary.rounds {
     if is_unmarked(round.change?.marks) {
       at > 0
-        and has_no_gap_or_guess(values[at - 1], sites)
-        and has_no_gap_or_guess(values[at], sites)
+        and has_no_gap_or_guess(by_round[at - 1], stake_ids)
+        and has_no_gap_or_guess(by_round[at], stake_ids)
     }
   } by {
-    an_unmarked_change_has_no_gap_or_guess(round, at, values, sites)
+    an_unmarked_change_has_no_gap_or_guess(round, at, by_round, stake_ids)
   }
 }
 
@@ -175,7 +185,7 @@ pub proof fn an_unmarked_figure_is_measured(season: Season, span: Days) {
 // is of bare ground, then every figure is there and has no mark.
 pub proof fn a_fully_measured_winter_has_no_mark(season: Season, span: Days) {
   spec summary = season.winter_summary(span)
-  spec sites = sites_in(season.rows)
+  spec stake_ids = stake_ids_in(season.rows)
   spec periods = periods_in(season.rows, span)
 
   require every row in season.rows {
@@ -183,8 +193,8 @@ pub proof fn a_fully_measured_winter_has_no_mark(season: Season, span: Days) {
   }
 
   require every period in periods {
-    every site in sites {
-      any row in season.rows { is_at(row, site) and is_within(row.stake.date, period) }
+    every stake_id in stake_ids {
+      any row in season.rows { is_at(row, stake_id) and is_within(row.stake.date, period) }
     }
   }
 
@@ -195,46 +205,56 @@ pub proof fn a_fully_measured_winter_has_no_mark(season: Season, span: Days) {
   claim season.rows.is_empty() or is_unmarked(summary.peak?.marks)
   claim every stake in summary.stakes { is_unmarked(stake.peak?.marks) }
 
-  spec values = values_by_round(season.rows, periods)
-  prove every at in 0..values.size { is_whole_and_measured(values[at], sites) } by {
-    measured_readings_fill_a_round(values, season.rows, periods, sites, at)
+  spec by_round = values_by_round(season.rows, periods)
+  prove every at in 0..by_round.size { is_whole_and_measured(by_round[at], stake_ids) } by {
+    measured_readings_fill_a_round(by_round, season.rows, periods, stake_ids, at)
   }
 
   prove every at, round in summary.rounds {
     is_unmarked(round.mean?.marks) and (at == 0 or is_unmarked(round.change?.marks))
   } by {
-    whole_rounds_have_no_mark(round, at, values, sites)
+    whole_rounds_have_no_mark(round, at, by_round, stake_ids)
   }
 }
 
 // The claims are written in terms of these definitions, which the code above doesn't share.
 
-spec fn lacks_a_value(values: Values, sites: [Site]) -> Bool {
-  any site in sites { not values.has(site) }
+spec fn lacks_a_value(values: RoundValues, stake_ids: [StakeId]) -> Bool {
+  any stake_id in stake_ids { not values.has(stake_id) }
 }
 
-spec fn has_the_figures(round: Round, at: Int, values: [Values], sites: [Site]) -> Bool {
-  0 <= at < values.size
-    and round.stakes_with_value == values[at].size
-    and is_the_mean(round.mean, values[at], lacks_a_value(values[at], sites))
+spec fn has_the_figures(
+  round: Round,
+  at: Int,
+  by_round: [RoundValues],
+  stake_ids: [StakeId],
+) -> Bool {
+  0 <= at < by_round.size
+    and round.stakes_with_value == by_round[at].size
+    and is_the_mean(round.mean, by_round[at], lacks_a_value(by_round[at], stake_ids))
     and if at == 0 {
       round.change is none
     } else {
       is_the_change(
         round.change,
-        values[at - 1],
-        values[at],
-        lacks_a_value(values[at - 1], sites) or lacks_a_value(values[at], sites),
+        by_round[at - 1],
+        by_round[at],
+        lacks_a_value(by_round[at - 1], stake_ids) or lacks_a_value(by_round[at], stake_ids),
       )
     }
 }
 
-spec fn is_the_winter_peak(found: Peak?, rounds: [Round], values: [Values], sites: [Site]) -> Bool {
+spec fn is_the_winter_peak(
+  found: Peak?,
+  rounds: [Round],
+  by_round: [RoundValues],
+  stake_ids: [StakeId],
+) -> Bool {
   peak = found else return every round in rounds { round.mean is none }
   is_the_highest_mean(peak, rounds)
-    and peak.marks.is_partial == any each in values { lacks_a_value(each, sites) }
-    and peak.marks.has_default == any each in values {
-      any _, reading in each { reading.is_default }
+    and peak.marks.is_partial == any values in by_round { lacks_a_value(values, stake_ids) }
+    and peak.marks.has_default == any values in by_round {
+      any _, value in values { value.is_default }
     }
 }
 
@@ -250,24 +270,25 @@ spec fn is_the_highest_mean(peak: Peak, rounds: [Round]) -> Bool {
     }
 }
 
-spec fn is_the_stake_peak(found: Peak?, site: Site, values: [Values]) -> Bool {
-  peak = found else return every each in values { not each.has(site) }
-  any each in values {
-    each.get(site) is some(best) and best.water_mm == peak.mm and best.date == peak.date
+spec fn is_the_stake_peak(found: Peak?, stake_id: StakeId, by_round: [RoundValues]) -> Bool {
+  peak = found else return every values in by_round { not values.has(stake_id) }
+  any values in by_round {
+    values.get(stake_id) is some(best) and best.water_mm == peak.mm and best.date == peak.date
   }
-    and every each in values {
-      if each.get(site) is some(other) { is_unbeaten(peak, other.water_mm, other.date) }
+    and every values in by_round {
+      if values.get(stake_id) is some(other) { is_unbeaten(peak, other.water_mm, other.date) }
     }
-    and peak.marks.is_partial == any each in values { not each.has(site) }
-    and peak.marks.has_default == any each in values { each.get(site)?.is_default == true }
+    and peak.marks.is_partial == any values in by_round { not values.has(stake_id) }
+    and peak.marks.has_default
+      == any values in by_round { values.get(stake_id)?.is_default == true }
 }
 
-spec fn is_the_peak_of(found: Peak?, history: [Reading], round_count: Int) -> Bool {
+spec fn is_the_peak_of(found: Peak?, history: [StakeValue], round_count: Int) -> Bool {
   peak = found else return history.size == 0
   any best in history { best.water_mm == peak.mm and best.date == peak.date }
     and every other in history { is_unbeaten(peak, other.water_mm, other.date) }
     and peak.marks.is_partial == (history.size < round_count)
-    and peak.marks.has_default == any reading in history { reading.is_default }
+    and peak.marks.has_default == any value in history { value.is_default }
 }
 
 spec fn is_unmarked(found: Marks?) -> Bool {
@@ -275,13 +296,13 @@ spec fn is_unmarked(found: Marks?) -> Bool {
 }
 
 // Whether the stake has a value in the round, from a row that has a pit or is of bare ground.
-spec fn is_measured(site: Site, period: Period, rows: [Row]) -> Bool {
+spec fn is_measured(stake_id: StakeId, period: Period, rows: [Row]) -> Bool {
   any at, row in rows {
-    counts(at, site, period, rows)
+    counts(at, stake_id, period, rows)
       and (row.stake.depth_mm == 0 or row.value?.source is some(:pit(_)))
   }
 }
 
-spec fn are_measured(sites: [Site], period: Period, rows: [Row]) -> Bool {
-  every site in sites { is_measured(site, period, rows) }
+spec fn are_measured(stake_ids: [StakeId], period: Period, rows: [Row]) -> Bool {
+  every stake_id in stake_ids { is_measured(stake_id, period, rows) }
 }

@@ -28,10 +28,10 @@ pub fn WinterSummary.report(self) -> Text {
 
   prove is_table_of_rounds(round_lines, @rounds, @stakes.size)
   prove is_table_of_stakes(stake_lines, @stakes)
-  rounds = unicode.format_table(round_lines, [:left, :left, :right, :right, :right, :left])
-  stakes = unicode.format_table(stake_lines, [:left, :right, :right, :right, :left, :left])
-  marked = with_direction_marks(stakes, stake_lines)
-  "{rounds}{peak_line(@peak)}\n\n{marked.trim_suffix("\n")}"
+  round_table = unicode.format_table(round_lines, [:left, :left, :right, :right, :right, :left])
+  stake_table = unicode.format_table(stake_lines, [:left, :right, :right, :right, :left, :left])
+  marked = with_direction_marks(stake_table, stake_lines)
+  "{round_table}{peak_line(@peak)}\n\n{marked.trim_suffix("\n")}"
 }
 
 fn round_cells(round: Round, stake_count: Size) -> List<Text> {

@@ -2,112 +2,123 @@
 
 part of snowpack
 
-proof fn no_stake_is_listed_twice(sites: [Site], rows: [Row]) {
-  require are_the_stakes(sites, rows)
+proof fn no_stake_is_listed_twice(stake_ids: [StakeId], rows: [Row]) {
+  require are_the_stakes(stake_ids, rows)
 
-  claim sites.all_distinct(site => site)
+  claim stake_ids.all_distinct(stake_id => stake_id)
 }
 
 proof fn each_value_is_of_a_listed_stake(
-  values: [Values],
+  by_round: [RoundValues],
   rows: [Row],
   periods: [Period],
-  sites: [Site],
+  stake_ids: [StakeId],
 ) {
-  require are_the_values(values, rows, periods), are_the_stakes(sites, rows)
+  require are_the_values(by_round, rows, periods), are_the_stakes(stake_ids, rows)
 
-  claim every each in values {
-    every site, _ in each { sites.has(site) }
+  claim every values in by_round {
+    every stake_id, _ in values { stake_ids.has(stake_id) }
   }
 }
 
 // The code only counts a round's values, and doesn't look for the stakes that lack one.
-proof fn a_short_round_lacks_a_value(values: Values, sites: [Site]) {
-  require sites.all_distinct(site => site)
-  require every site, _ in values { sites.has(site) }
+proof fn a_short_round_lacks_a_value(values: RoundValues, stake_ids: [StakeId]) {
+  require stake_ids.all_distinct(stake_id => stake_id)
+  require every stake_id, _ in values { stake_ids.has(stake_id) }
 
-  claim (values.size < sites.size) == lacks_a_value(values, sites)
+  claim (values.size < stake_ids.size) == lacks_a_value(values, stake_ids)
 
-  pigeonhole(values.keys(), site => site, sites)
-  if not lacks_a_value(values, sites) { pigeonhole(sites, site => site, values.keys()) }
-}
-
-proof fn a_history_has_each_value(site: Site, values: [Values]) {
-  spec history = history_of(site, values)
-
-  claim history.size <= values.size
-  claim (history.size < values.size) == any each in values { not each.has(site) }
-  claim every each in values {
-    if each.get(site) is some(reading) { history.has(reading) }
-  }
-
-  claim every reading in history {
-    any each in values { each.get(site) == reading }
+  pigeonhole(values.keys(), stake_id => stake_id, stake_ids)
+  if not lacks_a_value(values, stake_ids) {
+    pigeonhole(stake_ids, stake_id => stake_id, values.keys())
   }
 }
 
-proof fn a_history_gives_the_stake_peak(found: Peak?, site: Site, values: [Values]) {
-  require is_the_peak_of(found, history_of(site, values), values.size)
+proof fn a_history_has_each_value(stake_id: StakeId, by_round: [RoundValues]) {
+  spec history = history_of(stake_id, by_round)
 
-  claim is_the_stake_peak(found, site, values)
+  claim history.size <= by_round.size
+  claim (history.size < by_round.size) == any values in by_round { not values.has(stake_id) }
+  claim every values in by_round {
+    if values.get(stake_id) is some(value) { history.has(value) }
+  }
 
-  a_history_has_each_value(site, values)
+  claim every value in history {
+    any values in by_round { values.get(stake_id) == value }
+  }
+}
+
+proof fn a_history_gives_the_stake_peak(found: Peak?, stake_id: StakeId, by_round: [RoundValues]) {
+  require is_the_peak_of(found, history_of(stake_id, by_round), by_round.size)
+
+  claim is_the_stake_peak(found, stake_id, by_round)
+
+  a_history_has_each_value(stake_id, by_round)
 }
 
 proof fn a_value_without_a_default_is_measured(
-  values: [Values],
+  by_round: [RoundValues],
   rows: [Row],
   periods: [Period],
   at: Int,
-  site: Site,
+  stake_id: StakeId,
 ) {
-  require are_the_values(values, rows, periods), 0 <= at < values.size
+  require are_the_values(by_round, rows, periods), 0 <= at < by_round.size
 
-  claim if values[at].get(site)?.is_default == false { is_measured(site, periods[at], rows) }
+  claim if by_round[at].get(stake_id)?.is_default == false {
+    is_measured(stake_id, periods[at], rows)
+  }
 }
 
-spec fn has_no_gap_or_guess(values: Values, sites: [Site]) -> Bool {
-  every site in sites { values.get(site)?.is_default == false }
+spec fn has_no_gap_or_guess(values: RoundValues, stake_ids: [StakeId]) -> Bool {
+  every stake_id in stake_ids { values.get(stake_id)?.is_default == false }
 }
 
 proof fn an_unmarked_change_has_no_gap_or_guess(
   round: Round,
   at: Int,
-  values: [Values],
-  sites: [Site],
+  by_round: [RoundValues],
+  stake_ids: [StakeId],
 ) {
-  require has_the_figures(round, at, values, sites), is_unmarked(round.change?.marks)
+  require has_the_figures(round, at, by_round, stake_ids), is_unmarked(round.change?.marks)
 
   claim at > 0
-    and has_no_gap_or_guess(values[at - 1], sites)
-    and has_no_gap_or_guess(values[at], sites)
+    and has_no_gap_or_guess(by_round[at - 1], stake_ids)
+    and has_no_gap_or_guess(by_round[at], stake_ids)
 }
 
-spec fn is_whole_and_measured(values: Values, sites: [Site]) -> Bool {
-  sites.size > 0
-    and not lacks_a_value(values, sites)
-    and every _, reading in values { not reading.is_default }
+spec fn is_whole_and_measured(values: RoundValues, stake_ids: [StakeId]) -> Bool {
+  stake_ids.size > 0
+    and not lacks_a_value(values, stake_ids)
+    and every _, value in values { not value.is_default }
 }
 
 proof fn measured_readings_fill_a_round(
-  values: [Values],
+  by_round: [RoundValues],
   rows: [Row],
   periods: [Period],
-  sites: [Site],
+  stake_ids: [StakeId],
   at: Int,
 ) {
-  require are_the_values(values, rows, periods), 0 <= at < values.size, sites.size > 0
+  require are_the_values(by_round, rows, periods), 0 <= at < by_round.size, stake_ids.size > 0
   require every row in rows { is_bare(row) or row.value?.source is some(:pit(_)) }
-  require every site in sites {
-    any row in rows { is_at(row, site) and is_within(row.stake.date, periods[at]) }
+  require every stake_id in stake_ids {
+    any row in rows {
+      is_at(row, stake_id) and is_within(row.stake.date, periods[at])
+    }
   }
 
-  claim is_whole_and_measured(values[at], sites)
+  claim is_whole_and_measured(by_round[at], stake_ids)
 }
 
-proof fn whole_rounds_have_no_mark(round: Round, at: Int, values: [Values], sites: [Site]) {
-  require has_the_figures(round, at, values, sites)
-  require every each in values { is_whole_and_measured(each, sites) }
+proof fn whole_rounds_have_no_mark(
+  round: Round,
+  at: Int,
+  by_round: [RoundValues],
+  stake_ids: [StakeId],
+) {
+  require has_the_figures(round, at, by_round, stake_ids)
+  require every values in by_round { is_whole_and_measured(values, stake_ids) }
 
   claim is_unmarked(round.mean?.marks) and (at == 0 or is_unmarked(round.change?.marks))
 }
