@@ -12,8 +12,6 @@ must terminate
 part water
 part pit
 part choice
-part naming
-part sites
 part season
 part report
 part direction
@@ -21,8 +19,19 @@ part rounds
 part figures
 part winter
 part winter_report
-part proofs/choice
-part proofs/winter
+
+// A promise is a `pub proof fn`: a rule that users rely on, and that no one function's claims
+// state.
+part proofs/promises/water
+part proofs/promises/named_pit
+part proofs/promises/sites
+part proofs/promises/pit_order
+part proofs/promises/winter
+
+// A lemma is only a step in some proof, and may change or go with it.
+part proofs/lemmas/pit_order
+part proofs/lemmas/direction
+part proofs/lemmas/winter
 
 // Only the two conversions lead to a water equivalent or a Season. The helpers between, such as
 // row_for, trust any density that they're given, so through one of those an importer could get a
@@ -123,41 +132,4 @@ pub spec fn follows_the_rules(
         and used.date == pits[used.index].date
       :default => has_no_pit(row.stake, pits, limits) and default_density == value.density
     }
-}
-
-// The order of the pits changes no stake's water, unless two are equally near it and have one date.
-pub proof fn pit_order_changes_no_water(
-  stakes: [Stake],
-  at: Size,
-  pits: [Pit],
-  reordered: [Pit],
-  limits: Limits,
-  default_density: Density,
-) {
-  require at < stakes.size, is_permutation(pits, reordered)
-  require every first, one in pits {
-    every second, other in pits {
-      first == second
-        or one.date != other.date
-        or squared_distance(stakes[at], one) != squared_distance(stakes[at], other)
-    }
-  }
-
-  claim convert(stakes, pits, limits).rows[at].value?.water_mm
-    == convert(stakes, reordered, limits).rows[at].value?.water_mm
-  claim convert_with_default_density(stakes, pits, limits, default_density).rows[at].value?.water_mm
-    == convert_with_default_density(
-      stakes, reordered, limits, default_density,
-    ).rows[at].value?.water_mm
-
-  prove every one in 0..pits.size {
-    every other in 0..reordered.size {
-      if is_best_pit(one, stakes[at], pits, limits)
-          and is_best_pit(other, stakes[at], reordered, limits) {
-        pits[one].density == reordered[other].density
-      }
-    }
-  } by {
-    the_best_pit_ignores_order(one, other, stakes[at], pits, reordered, limits)
-  }
 }

@@ -22,14 +22,3 @@ fn water_equivalent(depth_mm: Millimetres, density: Density) -> Millimetres {
 
   (depth_mm * density + 500) / 1000
 }
-
-pub proof fn more_snow_never_holds_less_water(
-  shallow: Millimetres,
-  deep: Millimetres,
-  light: Density,
-  heavy: Density,
-) {
-  require shallow <= deep, light <= heavy
-
-  claim water_equivalent(shallow, light) <= water_equivalent(deep, heavy)
-}

@@ -1,4 +1,4 @@
-// What naming a pit does to a season's rows, and what it leaves alone.
+// Promises about what naming a pit does to a season's rows, and what it leaves alone.
 
 part of snowpack
 
@@ -39,7 +39,7 @@ pub proof fn any_other_name_changes_no_value(
 }
 
 // A reading that names no pit gets its site by place and date alone.
-pub proof fn no_name_gives_the_nearest_site(
+pub proof fn a_reading_that_names_no_pit_gets_the_nearest_site(
   stakes: [Stake],
   at: Size,
   pits: [Pit],

@@ -1,4 +1,4 @@
-// What it means for a season's rows that pits with one name are one site.
+// Promises about which of a site's pits a reading gets.
 
 part of snowpack
 

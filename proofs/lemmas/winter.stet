@@ -1,4 +1,4 @@
-// The lemmas behind the claims in winter.stet.
+// The lemmas behind the claims in winter.stet, and then those behind its promises.
 
 part of snowpack
 
