@@ -20,6 +20,13 @@ part figures
 part winter
 part winter_report
 
+// A definition is a `spec fn` that claims are written in. It checks the code, so the two never
+// share their logic. A few short ones are beside the claims that use them instead.
+part proofs/definitions/choice
+part proofs/definitions/rounds
+part proofs/definitions/figures
+part proofs/definitions/winter
+
 // A promise is a `pub proof fn`: a rule that users rely on, and that no one function's claims
 // state.
 part proofs/promises/water
