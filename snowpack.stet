@@ -11,6 +11,9 @@ must terminate
 
 part water
 part pit
+part stake
+part limits
+part sites
 part choice
 part season
 part report
@@ -27,8 +30,8 @@ part proofs/definitions/rounds
 part proofs/definitions/figures
 part proofs/definitions/winter
 
-// A promise is a `pub proof fn`: a rule that users rely on, and that no one function's claims
-// state.
+// A promise is a `pub proof fn`, which states a rule that users rely on. The other such rules are
+// claims on the function or the type that keeps them.
 part proofs/promises/water
 part proofs/promises/named_pit
 part proofs/promises/sites
@@ -63,8 +66,8 @@ pub fn convert(stakes: [Stake], pits: [Pit], limits: Limits) -> Season {
     }
   }
 
-  site_ids = site_ids_of(pits)
-  Season.new(stakes.map(stake => row_for(stake, pits, site_ids, limits, none)))
+  sites = Sites(pits)
+  Season.new(stakes.map(stake => row_for(stake, sites, limits, none)))
 }
 
 // Like convert, but a stake with no qualifying pit gets `default_density`, and its value is flagged
@@ -92,24 +95,15 @@ pub restricted fn convert_with_default_density(
   claim (result.total is :complete(_))
     == every stake in stakes { not has_no_pit(stake, pits, limits) }
 
-  site_ids = site_ids_of(pits)
-  Season.new(stakes.map(stake => row_for(stake, pits, site_ids, limits, default_density)))
+  sites = Sites(pits)
+  Season.new(stakes.map(stake => row_for(stake, sites, limits, default_density)))
 }
 
-fn row_for(
-  stake: Stake,
-  pits: [Pit],
-  site_ids: [Size],
-  limits: Limits,
-  default_density: Density?,
-) -> Row {
-  require site_ids.size == pits.size
-  proved require are_site_ids(site_ids, pits)
+fn row_for(stake: Stake, sites: Sites, limits: Limits, default_density: Density?) -> Row {
+  claim result.stake == stake and follows_the_rules(result, sites.pits, limits, default_density)
 
-  claim result.stake == stake and follows_the_rules(result, pits, limits, default_density)
-
-  if choose_pit(stake, pits, site_ids, limits) is some(index) {
-    pit = pits[index]
+  if choose_pit(stake, sites, limits) is some(index) {
+    pit = sites.pits[index]
     used = PitUsed { index, name: pit.name, date: pit.date }
     return row_with(stake, pit.density, :pit(used))
   }
