@@ -39,6 +39,7 @@ part proofs/promises/pit_order
 part proofs/promises/winter
 
 // A lemma is only a step in some proof, and may change or go with it.
+part proofs/lemmas/named_pit
 part proofs/lemmas/pit_order
 part proofs/lemmas/direction
 part proofs/lemmas/winter

@@ -36,6 +36,22 @@ pub proof fn any_other_name_changes_no_value(
     == convert([unnamed], pits, limits).rows[0].value
   claim convert_with_default_density(stakes, pits, limits, default_density).rows[at].value
     == convert_with_default_density([unnamed], pits, limits, default_density).rows[0].value
+
+  // Any rows that follow the rules agree, so those of the two conversions do.
+  prove every row: Row {
+    every unnamed_row: Row {
+      every default: Density? {
+        if row.stake == stakes[at]
+            and unnamed_row.stake == unnamed
+            and follows_the_rules(row, pits, limits, default)
+            and follows_the_rules(unnamed_row, pits, limits, default) {
+          row.value == unnamed_row.value
+        }
+      }
+    }
+  } by {
+    the_rules_ignore_any_other_name(row, unnamed_row, pits, limits, default)
+  }
 }
 
 // A reading that names no pit gets its site by place and date alone.
