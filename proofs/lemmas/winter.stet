@@ -70,6 +70,7 @@ proof fn a_value_without_a_default_is_measured(
   }
 }
 
+// Whether every stake has a value in the round, and none of those rests on the default.
 spec fn has_no_gap_or_guess(values: RoundValues, stake_ids: [StakeId]) -> Bool {
   every stake_id in stake_ids { values.get(stake_id)?.is_default == false }
 }
@@ -87,12 +88,6 @@ proof fn an_unmarked_change_has_no_gap_or_guess(
     and has_no_gap_or_guess(by_round[at], stake_ids)
 }
 
-spec fn is_whole_and_measured(values: RoundValues, stake_ids: [StakeId]) -> Bool {
-  stake_ids.size > 0
-    and not lacks_a_value(values, stake_ids)
-    and every _, value in values { not value.is_default }
-}
-
 proof fn measured_readings_fill_a_round(
   by_round: [RoundValues],
   rows: [Row],
@@ -100,7 +95,7 @@ proof fn measured_readings_fill_a_round(
   stake_ids: [StakeId],
   at: Int,
 ) {
-  require are_the_values(by_round, rows, periods), 0 <= at < by_round.size, stake_ids.size > 0
+  require are_the_values(by_round, rows, periods), 0 <= at < by_round.size
   require every row in rows { is_bare(row) or row.value?.source is some(:pit(_)) }
   require every stake_id in stake_ids {
     any row in rows {
@@ -108,7 +103,7 @@ proof fn measured_readings_fill_a_round(
     }
   }
 
-  claim is_whole_and_measured(by_round[at], stake_ids)
+  claim has_no_gap_or_guess(by_round[at], stake_ids)
 }
 
 proof fn whole_rounds_have_no_mark(
@@ -118,7 +113,11 @@ proof fn whole_rounds_have_no_mark(
   stake_ids: [StakeId],
 ) {
   require has_the_figures(round, at, by_round, stake_ids)
-  require every values in by_round { is_whole_and_measured(values, stake_ids) }
+  require stake_ids.size > 0
+  require every values in by_round { has_no_gap_or_guess(values, stake_ids) }
+  require every values in by_round {
+    every stake_id, _ in values { stake_ids.has(stake_id) }
+  }
 
   claim is_unmarked(round.mean?.marks) and (at == 0 or is_unmarked(round.change?.marks))
 }

@@ -77,13 +77,14 @@ pub proof fn a_fully_measured_winter_has_no_mark(season: Season, span: Days) {
   claim every stake in summary.stakes { is_unmarked(stake.peak?.marks) }
 
   spec by_round = values_by_round(season.rows, periods)
-  prove every at in 0..by_round.size { is_whole_and_measured(by_round[at], stake_ids) } by {
+  prove every at in 0..by_round.size { has_no_gap_or_guess(by_round[at], stake_ids) } by {
     measured_readings_fill_a_round(by_round, season.rows, periods, stake_ids, at)
   }
 
   prove every at, round in summary.rounds {
     is_unmarked(round.mean?.marks) and (at == 0 or is_unmarked(round.change?.marks))
   } by {
+    each_value_is_of_a_listed_stake(by_round, season.rows, periods, stake_ids)
     whole_rounds_have_no_mark(round, at, by_round, stake_ids)
   }
 }
