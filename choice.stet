@@ -28,6 +28,9 @@ fn wins_within_site(one: Candidate, other: Candidate) -> Bool {
 
 // The first step. Of pits that tie, the first in the list is kept.
 fn pit_deciding_site(stake: Stake, pits: [Pit], limits: Limits) -> Candidate? {
+  // When another package adds this one, only a claim this short helps to prove an index in range.
+  claim if result is some(found) { found.index < pits.size }
+
   claim (result is none) == has_no_pit(stake, pits, limits)
   claim if result is some(found) {
     describes(found, stake, pits, limits) and decides_the_site(found.index, stake, pits, limits)
@@ -56,6 +59,7 @@ fn best_pit_in_site(decider: Candidate, stake: Stake, sites: Sites, limits: Limi
   proved require describes(decider, stake, sites.pits, limits)
   proved require decides_the_site(decider.index, stake, sites.pits, limits)
 
+  claim result.index < sites.pits.size
   claim is_best_pit(result.index, stake, sites.pits, limits)
 
   site = sites.ids[decider.index]

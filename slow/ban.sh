@@ -1,6 +1,6 @@
 #!/bin/sh
 set -e
-# Runs test/ban.py with its web apps built, and not only checked.
+# Runs test/ban_steps.py with its web apps built, and not only checked.
 
 cd "$(dirname "$0")/.."
-test/ban.py --build-web-apps
+test/ban_steps.py --build-web-apps

@@ -5,10 +5,10 @@ import ctypes
 import ctypes.util
 import itertools
 import os
-import subprocess
 import sys
-import tempfile
 import unicodedata
+
+from projects import Project
 
 library = ctypes.util.find_library("fribidi")
 if not library:
@@ -44,16 +44,9 @@ fn main() {
 
 
 def lines_for(names):
-    with tempfile.TemporaryDirectory() as work:
-        os.mkdir(f"{work}/src")
-        with open(f"{work}/src/main.stet", "w") as main:
-            main.write(PROGRAM)
-        with open("package.stet") as ours, open(f"{work}/package.stet", "w") as theirs:
-            theirs.write(ours.readline())
-        subprocess.run(["stet", "add", os.getcwd(), "survey/snowpack"], cwd=work, check=True)
-        subprocess.run(["stet", "build"], cwd=work, check=True)
-        output = subprocess.check_output([f"{work}/tmp/main"], input="\n".join(names).encode())
-    return output.decode().split("\n")[:-1]
+    project = Project()
+    project.write("src/main.stet", PROGRAM)
+    return project.output("\n".join(names)).split("\n")[:-1]
 
 
 # Returns the positions of the line's characters, in the order that they're shown.
