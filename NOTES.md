@@ -21,7 +21,7 @@ None.
 
 ## Other rules
 - A pit's density is the mean of the whole pit, however deep the snow at the stake is, and it's rounded before it's used. So at 300.5 kg/m³, 500 mm of snow gives 151 mm, and not 150.
-- A layer has its pit's date, so each digging of a site is another pit. A pit that's listed again with another position or date is one more pit of its site, and doesn't replace the first.
+- A pit that's listed again with another position or date is one more pit of its site, and doesn't replace the first.
 - A pit's name holds for the one reading that gives it, and isn't carried over to the stake's later ones.
 - Surveys won't have many thousands of pits, so every reading may be compared with every pit.
 - Names of stakes and pits may be empty or repeated. The rows, the total and the report merge no readings by name.
