@@ -2,7 +2,7 @@
 
 part of snowpack
 
-// How far from a stake a pit may be, in a straight line, and how many days before or after it. A
+// How far from a reading a pit may be, in a straight line, and how many days before or after it. A
 // pit that's exactly at a limit still counts.
 pub data Limits { max_distance_m: u32, max_days: u32 }
 

@@ -19,7 +19,7 @@ Total is Shown {
   }
 }
 
-// Returns a heading, a line for each stake and then the total, with no newline at the end.
+// Returns a heading, a line for each reading and then the total, with no newline at the end.
 pub fn Season.report(self) -> Text {
   // The text is the whole table, as the library laid it out but for direction marks, and then the
   // total.
@@ -81,7 +81,7 @@ fn shortened(name: Str) -> Text {
       and name.starts_with(result[..result.size - "…".size])
   }
 
-  // Only the start is read, since a pit's name is shortened again for each of its stakes.
+  // Only the start is read, since a pit's name is shortened again for each of its readings.
   if name.first_chars(max_name_chars).size == name.size { return name }
   "{name.first_chars(max_name_chars - 1)}…"
 }

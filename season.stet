@@ -10,10 +10,10 @@ pub type Source = pit(PitUsed) | default
 
 pub data Value { water_mm: Millimetres, density: Density, source: Source }
 
-// A stake that was refused has no value.
+// A reading that was refused has no value.
 pub data Row { stake: Stake, value: Value? }
 
-// The sum of the stake values, in millimetres. It's partial if any stake was refused. If any row
+// The sum of the rows' values, in millimetres. It's partial if a reading was refused. If any row
 // rests on the default, it also gives the sum of just those rows. These are cases, so that a caller
 // can't take a partial or a guessed sum for a measured season by overlooking a flag.
 pub type Total = complete(i128) | partial(i128) | with_default(mm: i128, default_mm: i128)
@@ -72,7 +72,7 @@ fn Season.new(take rows: List<Row>) -> Season {
   Season { rows, total }
 }
 
-// The stakes that got no value, in their order.
+// The readings that got no value, in their order.
 pub fn Season.refused(self) -> List<Stake> {
   claim result.size == @rows.count(row => row.value is none)
   claim every row in @rows {
@@ -83,7 +83,7 @@ pub fn Season.refused(self) -> List<Stake> {
     any row in @rows { row.stake == stake and row.value is none }
   }
 
-  // A refused stake's place in the list is the number of refusals before it.
+  // A refused reading's place in the list is the number of refusals before it.
   claim every index, row in @rows {
     if row.value is none {
       result[@rows[..index].count(each => each.value is none)] == row.stake

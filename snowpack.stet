@@ -50,7 +50,7 @@ part proofs/lemmas/winter
 claim never uses water_equivalent except [convert, convert_with_default_density]
 claim never uses Season.new except [convert, convert_with_default_density]
 
-// Gives each stake a row, in the same order. A stake with no qualifying pit is refused: its row has
+// Gives each reading a row, in the same order. One with no qualifying pit is refused: its row has
 // no value, and the total is partial.
 pub fn convert(stakes: [Stake], pits: [Pit], limits: Limits) -> Season {
   claim result.rows.size == stakes.size
@@ -71,9 +71,9 @@ pub fn convert(stakes: [Stake], pits: [Pit], limits: Limits) -> Season {
   Season.new(stakes.map(stake => row_for(stake, sites, limits, none)))
 }
 
-// Like convert, but a stake with no qualifying pit gets `default_density`, and its value is flagged
-// with the source `:default`, as is the total with `:with_default`. This is the only way to get a
-// default, so a program can ban it.
+// Like convert, but a reading with no qualifying pit gets `default_density`, and its value is
+// flagged with the source `:default`, as is the total with `:with_default`. This is the only way to
+// get a default, so a program can ban it.
 pub restricted fn convert_with_default_density(
   stakes: [Stake],
   pits: [Pit],
@@ -118,7 +118,7 @@ fn row_with(stake: Stake, density: Density, take source: Source) -> Row {
   Row { stake, value: Value { water_mm, density, source } }
 }
 
-// What a row has to say about its stake.
+// What a row has to say about its reading.
 pub spec fn follows_the_rules(
   row: Row,
   pits: [Pit],

@@ -1,4 +1,5 @@
-// The readings that a survey takes at its stakes.
+// The readings that a survey takes at its stakes. A Stake is one reading, and the stake itself is a
+// StakeId, in rounds.stet.
 
 part of snowpack
 

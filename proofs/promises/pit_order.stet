@@ -2,7 +2,8 @@
 
 part of snowpack
 
-// The order of the pits changes no stake's water, unless two are equally near it and have one date.
+// The order of the pits changes no reading's water, unless two are equally near it and have one
+// date.
 pub proof fn pit_order_changes_no_water(
   stakes: [Stake],
   at: Size,
