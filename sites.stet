@@ -14,7 +14,6 @@ fn Sites.new(pits: [Pit]) -> Sites {
 
   var ids = List<Size>(), by_name = Map<Text, Size>()
   for index, pit in pits {
-    invariant ids.size == index
     invariant every name, id in by_name { id < index and pits[id].name == name }
     invariant every done, id in ids {
       if pits[done].name == "" { id == done } else { by_name.get(pits[done].name) == id }

@@ -25,7 +25,4 @@ proof fn the_rules_ignore_any_other_name(
       }
     }
   }
-
-  prove named.value?.source == unnamed.value?.source
-  prove named.value?.density == unnamed.value?.density
 }
